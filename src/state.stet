@@ -1,0 +1,111 @@
+// The state that all connections share: who is connected, and the game at each mound. A change
+// runs on a draft, so if it's refused or panics, the state stays as it was.
+import shared_state { SharedState, Table, Tx, Visitor }
+import tasks
+import ./game { ClientId, Game }
+import ./protocol { Command, Name }
+import ./refusal { Refusal }
+
+const max_games = 5_000
+const max_outbox_size = 32 << 10  // A client that falls further behind is disconnected.
+const output_added = tasks.Notify.new()
+
+// What a client has yet to be sent. If `is_last` is set, its connection ends after that.
+pub data Outbox { text: Text = "", is_last: Bool = false }
+
+type Client { mound: Name? = none, outbox: Outbox = Outbox {} }
+
+pub shared port Shared = SharedState<State>
+
+pub type State {
+  clients: Table<ClientId, Client> = Table(),
+  games: Table<Name, Game> = Table(),
+  connection_count: Int = 0,
+}
+
+fn State.visit_tables(edit self, edit visitor: Visitor) {
+  @clients.visit(edit visitor)
+  @games.visit(edit visitor)
+}
+
+pub fn new() -> SharedState<State> { shared_state.new(State {}, State.visit_tables) }
+
+// ## Connections
+
+pub fn State.connect(edit self) -> ClientId {
+  @connection_count += 1
+  client = ClientId(@connection_count)
+  @clients.put(client, Client {})
+  client
+}
+
+// It's safe to call this twice.
+pub fn State.disconnect(edit self, edit tx: Tx, client: ClientId) {
+  if @is_seated(client) { @leave(edit tx, client) }
+  @clients.remove(client)
+}
+
+pub fn State.is_seated(self, client: ClientId) -> Bool { @clients.get(client)?.mound is not none }
+
+// ## Outboxes
+
+// What a client's task waits on.
+pub fn output_key(client: ClientId) -> tasks.Notify { output_added.derive(Int(client)) }
+
+pub fn State.has_output(self, client: ClientId) -> Bool { @clients.at(client).outbox.text != "" }
+
+pub fn State.take_outbox(edit self, client: ClientId) -> Outbox {
+  replace(edit @clients.at_to_edit(client).outbox, Outbox {})
+}
+
+fn State.tell(edit self, edit tx: Tx, client: ClientId, text: Str) {
+  edit outbox = @clients.at_to_edit(client).outbox
+  if outbox.is_last { return }
+  outbox.is_last = outbox.text.size + text.size > max_outbox_size
+  outbox.text.add(if outbox.is_last { "You fell too far behind. Goodbye.\n" } else { text })
+  tx.wake_all(output_key(client))
+}
+
+fn State.dismiss(edit self, edit tx: Tx, client: ClientId, text: Str) {
+  @tell(edit tx, client, text)
+  @clients.at_to_edit(client).outbox.is_last = true
+}
+
+// ## Commands
+
+pub fn State.run(edit self, edit tx: Tx, client: ClientId, command: Command) fails Refusal {
+  match command {
+    :join(keeper, mound) => @join(edit tx, client, keeper, mound)
+    :leave => {
+      if not @is_seated(client) { fail Refusal.not_seated }
+      @leave(edit tx, client)
+      @tell(edit tx, client, "You leave the mound.\n")
+    }
+    :quit => @dismiss(edit tx, client, "Goodbye.\n")
+  }
+}
+
+fn State.join(edit self, edit tx: Tx, client: ClientId, keeper: Name, mound: Name) fails Refusal {
+  if @is_seated(client) { fail Refusal.already_seated }
+  if not @games.has(mound) {
+    if @games.size() >= max_games { fail Refusal.no_room }
+    @games.put(mound, Game.new(mound))
+  }
+
+  @games.at_to_edit(mound).join(client, keeper)
+  @clients.at_to_edit(client).mound = mound
+  @deliver(edit tx, mound)
+}
+
+fn State.leave(edit self, edit tx: Tx, client: ClientId) {
+  mound = @clients.at_to_edit(client).mound.take() else panic("the client is seated")
+  @games.at_to_edit(mound).leave(client)
+  @deliver(edit tx, mound)
+}
+
+// Follows every change to a game. It posts what was said, and drops the game if it's closed.
+fn State.deliver(edit self, edit tx: Tx, mound: Name) {
+  letters = @games.at_to_edit(mound).take_letters()
+  for letter in letters { @tell(edit tx, letter.to, letter.text) }
+  if @games.at(mound).is_closed() { @games.remove(mound) }
+}

@@ -1,0 +1,88 @@
+// Handles one connection: it reads each line, runs it, and sends what's in the client's outbox.
+import net
+import shared_state
+import tasks
+import server/listener
+import ./game { ClientId }
+import ./protocol
+import ./state { Shared }
+
+const max_line_size = 256
+const max_typos_in_a_row = 10  // After this many, the client must be speaking another protocol.
+const idle_time_unseated = 5m
+const idle_time_seated = 30m
+
+const welcome = """
+  KEEPER OF THE MOUND
+  Type join, your name and a name for your mound, as in: join ann gully
+  Friends who name the same mound play with you.
+
+  """
+
+pub const options: listener.Options = listener.Options {
+  shutdown_timeout: 4s,
+  read_timeout: 5m,
+  files_per_connection: 0,
+  memory_per_connection: 96 << 10,
+  limits: tasks.Limits { cpu: :per_slice(10s), memory: 2 << 20 },
+}
+
+// However the connection ends, even in a panic, its Guest is dropped, and that runs the cleanup.
+unique type Guest { client: ClientId } cleanup disconnect(client)
+
+fn disconnect(client: ClientId) {
+  shared_state.change(Shared, (shared, tx) => shared.disconnect(edit tx, client))
+}
+
+pub fn handle_connection(edit connection: listener.Connection) {
+  guest = Guest { client: shared_state.change(Shared, (shared, _) => shared.connect()) }
+  connection.send(welcome)
+  var typos = 0
+  loop {
+    outbox = shared_state.change(Shared, (shared, _) => shared.take_outbox(guest.client))
+    connection.send(outbox.text)
+    if outbox.is_last { return }
+
+    line = read_line_or_wake(edit connection, guest.client) else continue
+    if line.trim().is_empty() { continue }
+    command = protocol.parse(line) catch typo {
+      typos += 1
+      if typos == max_typos_in_a_row { return connection.send("! Too many mistakes. Goodbye.\n") }
+      connection.send("! {typo.hint}\n")
+      continue
+    }
+
+    typos = 0
+    shared_state.change(
+      Shared,
+      (shared, tx) => shared.run(edit tx, guest.client, command),
+    ) catch refusal {
+      connection.send("! {refusal.message}\n")
+    }
+  }
+}
+
+// Returns none as soon as there's something to send.
+fn read_line_or_wake(edit connection: listener.Connection, client: ClientId) -> List<u8>? {
+  is_seated = shared_state.read(Shared, shared => shared.is_seated(client))
+  connection.idle_timeout = if is_seated { idle_time_seated } else { idle_time_unseated }
+  connection.mark_idle()
+  connection.read_line_or(
+    max_line_size,
+    state.output_key(client),
+    () => shared_state.read(Shared, shared => shared.has_output(client)),
+  )
+}
+
+// The listener calls this whenever a connection ends, unless handle_connection returned normally.
+pub fn send_goodbye(socket: net.Conn, reason: listener.EndReason) {
+  goodbye = match reason {
+    :full => "The server is full. Try again later.\n"
+    :draining => "The server is shutting down. Goodbye.\n"
+    :idle => "You've been quiet for too long. Goodbye.\n"
+    :too_long => "! That line is too long. Goodbye.\n"
+    :stopped(_) | :closed | :aborted => return
+  }
+
+  _ = Net.write(socket, goodbye)
+}
