@@ -5,4 +5,8 @@ pub table Refusal | message: Str {
   name_taken      | "Someone at that mound has that name."
   mound_full      | "That mound already has four keepers."
   no_room         | "There's no room for another mound. Try again later."
+  too_high        | "The mound is as high as it can go."
+  nothing_to_dig  | "There's no cover left to dig."
+  no_such_layer   | "The mound has no such layer."
+  not_leaves      | "Water runs straight through sand. Name a layer of leaves."
 }

@@ -1,0 +1,18 @@
+test "layers go on and come off at the top, and take their heat with them" {
+  var mound = Mound.new()
+  mound.add(Layer { fill: :dry_leaves, heat: 400 })
+  mound.add(Layer { fill: :sand, heat: 40 })
+  expect mound.add(Layer { fill: :sand, heat: 40 }) fails :too_high
+
+  for _ in 0..3 { mound.dig() }
+  expect mound.dig() fails :nothing_to_dig
+  expect mound.books == Books { start: 1920, added: 440, removed: 760 }
+}
+
+test "only leaves can be wetted" {
+  var mound = Mound.new()
+  expect mound.wet(1) fails :not_leaves
+  expect mound.wet(each(-1, 6)) fails :no_such_layer
+  mound.wet(0)
+  expect mound.layers[0] == Layer { fill: :wet_leaves(3), heat: 320 }
+}
