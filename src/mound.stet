@@ -1,6 +1,8 @@
 // The stack of layers, what a keeper can do to it, and the account of its heat.
 import ./heat { Heat }
+import ./night
 import ./refusal { Refusal }
+import ./weather { Weather }
 
 // Layers are indexed from the ground up. The core, which nobody can dig, is a bed of leaves and
 // the four layers of sand that eggs lie in.
@@ -17,12 +19,13 @@ pub type Fill = sand | dry_leaves | wet_leaves(nights_left: Nights)
 pub data Layer { fill: Fill, heat: Heat }
 
 // Every way that heat has come into the mound or left it.
-pub data Books { start: Int, added: Int = 0, removed: Int = 0 }
+pub data Books { start: Int, added: Int = 0, removed: Int = 0, rot: Int = 0, weather: Int = 0 }
 
 pub type Mound { pub readonly layers: List<Layer>, pub readonly books: Books }
   claim core_height <= @layers.size <= max_height
   // **No heat comes from nowhere.**
-  claim @layers.sum(layer => layer.heat) == @books.start + @books.added - @books.removed
+  claim @layers.sum(layer => layer.heat)
+    == @books.start + @books.added - @books.removed + @books.rot + @books.weather
 
 // A mound begins with one layer of sand over its core.
 pub fn Mound.new() -> Mound {
@@ -75,4 +78,21 @@ pub fn Mound.wet(edit self, at: Int) fails Refusal {
   if not 0 <= at < @layers.size { fail Refusal.no_such_layer }
   if @layers[at].fill is :sand { fail Refusal.not_leaves }
   @layers[at].fill = :wet_leaves(nights_wet)
+}
+
+// ## Time
+
+pub fn Mound.pass_night(edit self, weather: Weather) {
+  spec expected = night.pass(old @layers, weather)
+  claim @layers == expected.layers
+  claim @books == Books {
+    ..old @books,
+    rot: old @books.rot + expected.rot,
+    weather: old @books.weather + expected.weather,
+  }
+
+  outcome = night.pass(@layers, weather)
+  @books.rot += outcome.rot
+  @books.weather += outcome.weather
+  @layers = outcome.layers
 }

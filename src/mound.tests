@@ -16,3 +16,11 @@ test "only leaves can be wetted" {
   mound.wet(0)
   expect mound.layers[0] == Layer { fill: :wet_leaves(3), heat: 320 }
 }
+
+test "a night's gains and losses go in the books" {
+  var mound = Mound.new()
+  mound.wet(0)
+  mound.pass_night(:cloud)
+  expect mound.layers.map(layer => layer.heat) == [340, 320, 320, 320, 320, 280]
+  expect mound.books == Books { start: 1920, rot: 20, weather: -40 }
+}
