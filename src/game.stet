@@ -1,8 +1,7 @@
 // The people at one mound, and what each is told. Nothing here waits or reaches a connection.
 import ./protocol { Name }
 import ./refusal { Refusal }
-
-const max_keepers = 4
+import ./season { max_keepers }
 
 pub type ClientId = distinct Int
 

@@ -1,12 +1,17 @@
 // Why a command is turned down, and what its player is told.
-pub table Refusal | message: Str {
-  not_seated      | "Join a mound first, as in: join ann gully"
-  already_seated  | "You're already at a mound. Type leave first."
-  name_taken      | "Someone at that mound has that name."
-  mound_full      | "That mound already has four keepers."
-  no_room         | "There's no room for another mound. Try again later."
-  too_high        | "The mound is as high as it can go."
-  nothing_to_dig  | "There's no cover left to dig."
-  no_such_layer   | "The mound has no such layer."
-  not_leaves      | "Water runs straight through sand. Name a layer of leaves."
+pub table Refusal  | message: Str {
+  not_seated       | "Join a mound first, as in: join ann gully"
+  already_seated   | "You're already at a mound. Type leave first."
+  name_taken       | "Someone at that mound has that name."
+  mound_full       | "That mound already has four keepers."
+  no_room          | "There's no room for another mound. Try again later."
+  too_high         | "The mound is as high as it can go."
+  nothing_to_dig   | "There's no cover left to dig."
+  no_such_layer    | "The mound has no such layer."
+  not_leaves       | "Water runs straight through sand. Name a layer of leaves."
+  no_season        | "No season is under way. Type start to begin one."
+  already_signaled | "You've had your one word for today."
+  not_your_turn    | "It isn't your turn to tend the mound."
+  signals_first    | "Everyone has to signal before a card is played."
+  no_such_card     | "You don't hold that card."
 }

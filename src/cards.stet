@@ -1,0 +1,51 @@
+// The cards that keepers play, and the words that they may say.
+import random { Rng }
+
+pub table Card | copies: Size {
+  sand         | 3
+  leaves       | 3
+  dig          | 3
+  water        | 4
+}
+
+pub const hand_size = 3
+
+pub type Hand = [Card; hand_size]
+
+// `water` names a layer by its index.
+pub type Move = sand | leaves | dig | water(layer: Int) | pass
+
+pub table card_for(move: Move) -> Card? {
+  :sand     => :sand
+  :leaves   => :leaves
+  :dig      => :dig
+  :water(_) => :water
+  :pass     => none
+}
+
+// `silent` stands in for a keeper who didn't answer.
+pub type Signal = cold | cool | fine | warm | hot | rising | falling | silent
+
+// A fresh pack is shuffled whenever the last one runs out.
+pub type Deck { rng: Rng, pile: List<Card> = [] }
+
+pub fn Deck.new(rng: Rng) -> Deck { Deck { rng } }
+
+pub fn Deck.draw(edit self) -> Card {
+  if @pile.is_empty() {
+    for card in Card.all { @pile.grow_by(card.copies, card) }
+    @rng.shuffle(edit @pile)
+  }
+
+  @pile.pop() else panic("a pack has cards")
+}
+
+pub fn Deck.draw_hand(edit self) -> Hand { [@draw(), @draw(), @draw()] }
+
+test "every thirteen cards are one whole pack" (seed: Int) {
+  var deck = Deck(random.new(seed))
+  for _ in 0..3 {
+    pack = List.filled_by(13, _ => deck.draw())
+    expect Card.all.map(card => pack.count(drawn => drawn == card)) == [3, 3, 3, 4]
+  }
+}

@@ -1,0 +1,134 @@
+// The rules of play. Each day every keeper signals, the one on duty makes a move, and a night
+// passes. Keepers are numbered by seat, from the shallowest egg down.
+import random
+import ./cards { Deck, Hand, Move, Signal, card_for }
+import ./egg { Egg }
+import ./mound { Layer, Mound }
+import ./refusal { Refusal }
+import ./weather { Weather, season_days }
+
+pub const max_keepers = 4
+
+// The fields are private because most of them are secret.
+pub type Season {
+  sky: [Weather; season_days],
+  deck: Deck,
+  mound: Mound,
+  eggs: List<Egg>,
+  hands: List<Hand>,
+  signals: List<Signal?>,  // Today's.
+  moves: List<Move> = [],  // One for each day that has ended.
+}
+  claim 1 <= @eggs.size <= max_keepers and @hands.size == @eggs.size and @signals.size == @eggs.size
+  claim @moves.size <= season_days
+  claim every seat in 0..@eggs.size { @eggs[seat].history.size == @moves.size }
+
+pub fn Season.new(keepers: Int, seed: Int) -> Season {
+  require 1 <= keepers <= max_keepers
+
+  var rng = random.new(seed)
+  sky = weather.deal(edit rng)
+  var deck = Deck(rng), hands = List<Hand>()
+  for _ in 0..keepers { hands.push(deck.draw_hand()) }
+
+  signals = List<Signal?>.filled(keepers, none)
+  Season { sky, deck, mound: Mound.new(), eggs: egg.lay(keepers), hands, signals }
+}
+
+// Counts from 0.
+pub fn Season.day(self) -> Size { @moves.size }
+
+pub fn Season.is_over(self) -> Bool { @day() == season_days }
+
+pub fn Season.on_duty(self) -> Size { @day() % @eggs.size }
+
+// The seats that haven't signaled today.
+pub fn Season.yet_to_signal(self) -> List<Size> {
+  var seats = List<Size>()
+  for seat, signal in @signals {
+    if signal is none { seats.push(seat) }
+  }
+
+  seats
+}
+
+pub fn Season.signal(edit self, seat: Size, signal: Signal) fails Refusal {
+  require seat < @eggs.size
+
+  // **One word a day,** which can't be taken back and changes nothing else.
+  claim succeeds == (old @moves.size < season_days and (old @signals)[seat] is none)
+  claim if succeeds { @signals[seat] == signal } else { identical(self, old self) }
+  claim identical(self, Season { ..old self, signals: @signals })
+  claim every other in 0..@signals.size {
+    other == seat or @signals[other] == (old @signals)[other]
+  }
+
+  if @is_over() { fail Refusal.no_season }
+  if @signals[seat] is not none { fail Refusal.already_signaled }
+  @signals[seat] = signal
+}
+
+// Whether a keeper may make a move. It doesn't look at any heat, so a refusal gives none away.
+spec fn Season.allows(self, seat: Size, move: Move) -> Bool {
+  layers = @mound.layers
+  @moves.size < season_days
+    and seat == @moves.size % @eggs.size
+    and (every signal in @signals { signal is not none })
+    and match move {
+      :sand => @hands[seat].has(:sand) and layers.size < 8
+      :leaves => @hands[seat].has(:leaves) and layers.size < 8
+      :dig => @hands[seat].has(:dig) and layers.size > 5
+      :water(at) =>
+        @hands[seat].has(:water) and 0 <= at < layers.size and layers[at].fill is not :sand
+      :pass => true
+    }
+}
+
+// Makes the day's move, and ends the day.
+pub fn Season.play(edit self, seat: Size, move: Move) fails Refusal {
+  // **Fair turns.**
+  claim succeeds == (old self).allows(seat, move)
+  claim if fails { identical(self, old self) }
+  claim if succeeds {
+    @moves == old @moves + [move] and every signal in @signals { signal is none }
+  }
+
+  // Each egg stays where it is, and lives through the day that its own layer had.
+  claim @eggs.size == old @eggs.size
+  claim if succeeds {
+    every i in 0..@eggs.size {
+      @eggs[i].layer == (old @eggs)[i].layer
+        and @eggs[i].history == (old @eggs)[i].history + [@mound.layers[@eggs[i].layer].heat]
+    }
+  }
+
+  if @is_over() { fail Refusal.no_season }
+  if seat != @on_duty() { fail Refusal.not_your_turn }
+  if @signals.any(signal => signal is none) { fail Refusal.signals_first }
+
+  today = @sky[@day()]
+  if card_for(move) is some(card) {
+    slot = @hands[seat].find(card) else fail Refusal.no_such_card
+    work(edit @mound, move, today)
+    @hands[seat][slot] = @deck.draw()
+  } else {
+    @hands[seat] = @deck.draw_hand()
+  }
+
+  @mound.pass_night(today)
+  for edit each_egg in @eggs { each_egg.end_day(@mound) }
+
+  @signals = List<Signal?>.filled(@eggs.size, none)
+  @moves.push(move)
+}
+
+// A new layer has been lying in the open, so it's as warm as the day.
+fn work(edit pile: Mound, move: Move, today: Weather) fails Refusal {
+  match move {
+    :sand => pile.add(Layer { fill: :sand, heat: today.heat })
+    :leaves => pile.add(Layer { fill: :dry_leaves, heat: today.heat })
+    :dig => pile.dig()
+    :water(at) => pile.wet(at)
+    :pass => {}
+  }
+}
