@@ -2,14 +2,16 @@
 // passes. Keepers are numbered by seat, from the shallowest egg down.
 import random
 import ./cards { Deck, Hand, Move, Signal, card_for }
-import ./egg { Egg }
-import ./mound { Layer, Mound }
+import ./egg { Egg, EggLayer }
+import ./heat { Heat }
+import ./mound { Fill, Layer, Mound }
 import ./refusal { Refusal }
 import ./weather { Weather, season_days }
 
 pub const max_keepers = 4
+pub const forecast_days = 3
 
-// The fields are private because most of them are secret.
+// The fields are private because most of them are secret. `view` says who may see what.
 pub type Season {
   sky: [Weather; season_days],
   deck: Deck,
@@ -51,6 +53,8 @@ pub fn Season.yet_to_signal(self) -> List<Size> {
 
   seats
 }
+
+// ## Playing
 
 pub fn Season.signal(edit self, seat: Size, signal: Signal) fails Refusal {
   require seat < @eggs.size
@@ -131,4 +135,57 @@ fn work(edit pile: Mound, move: Move, today: Weather) fails Refusal {
     :water(at) => pile.wet(at)
     :pass => {}
   }
+}
+
+// ## Seeing
+
+// All that one keeper knows while the season lasts.
+pub data View {
+  // Everyone sees these.
+  day: Size,
+  on_duty: Size,
+  forecast: List<Weather>,  // Today's weather comes first.
+  fills: List<Fill>,
+  egg_layers: List<EggLayer>,
+  signals: List<Signal?>,
+
+  // These are the keeper's own.
+  seat: Size,
+  hand: Hand,
+  egg: Egg,
+  temperature: Heat,
+}
+
+pub fn Season.view(self, seat: Size) -> View {
+  require seat < @eggs.size
+
+  claim result.egg == @eggs[seat] and result.temperature == @mound.layers[@eggs[seat].layer].heat
+
+  View {
+    day: @day(),
+    on_duty: @on_duty(),
+    forecast: @sky[@day()..].first_items(forecast_days),
+    fills: @mound.layers.map(layer => layer.fill),
+    egg_layers: @eggs.map(each_egg => each_egg.layer),
+    signals: @signals,
+    seat,
+    hand: @hands[seat],
+    egg: @eggs[seat],
+    temperature: @eggs[seat].feel(@mound),
+  }
+}
+
+// **Privacy.** Two seasons look the same to a keeper however they differ in the heat of the other
+// layers, the other eggs' pasts, the other hands, the deck, and the weather beyond three days.
+pub proof fn secrets_are_kept(a: Season, b: Season, seat: Size) {
+  require seat < a.eggs.size, a.eggs.size == b.eggs.size
+  require a.moves == b.moves, a.signals == b.signals
+  require every day in 0..min(a.moves.size + 3, season_days) { a.sky[day] == b.sky[day] }
+  require a.mound.layers.size == b.mound.layers.size
+  require every i in 0..a.mound.layers.size { a.mound.layers[i].fill == b.mound.layers[i].fill }
+  require every i in 0..a.eggs.size { a.eggs[i].layer == b.eggs[i].layer }
+  require a.hands[seat] == b.hands[seat], a.eggs[seat] == b.eggs[seat]
+  require a.mound.layers[a.eggs[seat].layer].heat == b.mound.layers[a.eggs[seat].layer].heat
+
+  claim a.view(seat) == b.view(seat)
 }

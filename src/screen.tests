@@ -1,0 +1,71 @@
+import sim
+import ./season { Season }
+
+const pair: List<Text> = ["ann", "bo"]
+
+test "a morning shows the forecast, the mound and the keeper's own egg" {
+  view = View {
+    ..Season(2, 1).view(1),
+    forecast: [:rain, :sun, :cloud],
+    fills: [:wet_leaves(1), :sand, :sand, :sand, :sand, :sand, :dry_leaves],
+    hand: [:dig, :water, :dig],
+    temperature: 319,
+  }
+
+  expect morning(view, pair) == """
+
+    === Day 1 of 24, spring ===
+    Today: rain 16 C.  Tomorrow: sun 40 C.  Next day: cloud 22 C.
+     7             /%%%%%%%%%%%%%\\             dry leaves (cover)
+     6           /.................\\           sand (cover)
+     5         /.........(_).........\\         ann's egg
+     4       /.........................\\       sand
+     3     /.............................\\     sand
+     2   /...............(_)...............\\   YOUR EGG
+     1 /~~~~~~~~~~~~~~~~~~~~~~~~~~~~~~~~~~~~~\\ leaves, wet for 1 night
+    Your egg: 31.9 C, TOO COLD (32 to 36).
+    It has grown on 0 of the 16 days it needs, with 8 to spare.
+    Your hand: dig, water, dig.
+    ann tends the mound today.
+    > Signal one word: cold, cool, fine, warm, hot, rising, falling
+    """
+}
+
+test "the prompt follows the day" {
+  var game = Season(2, 1)
+  game.signal(0, :rising)
+  expect prompt(game.view(0), pair) == "Waiting for the other signals."
+  expect morning(game.view(1), pair).contains("\nSignals: ann rising.\n")
+
+  game.signal(1, :cold)
+  expect prompt(game.view(1), pair) == "Waiting for ann to tend the mound."
+  expect prompt(View { ..game.view(0), hand: [:water, :dig, :water] }, pair)
+    == "> Your move: dig, water 1, pass"
+}
+
+test "a keeper is told once the egg's fate is settled" {
+  view = Season(1, 1).view(0)
+  expect progress(View { ..view, day: 8 }).ends_with("with 0 to spare.")
+  expect progress(View { ..view, day: 9 }).starts_with("It can no longer hatch")
+
+  var grown = copy view.egg
+  for _ in 0..16 { grown.end_day(mound.Mound.new()) }
+  expect progress(View { ..view, day: 16, egg: grown }).starts_with("It has grown enough")
+  expect reading(View { ..view, egg: grown, temperature: 361 })
+    == "Your egg: 36.1 C, TOO HOT (32 to 36). Lately: 32.0 > 32.0 > 32.0 > 32.0"
+}
+
+test "every morning fits in 80 columns" (seed: Int) {
+  names = List<Text>.filled(4, "abcdefghijkl")
+  var game = Season(4, seed)
+  while not game.is_over() {
+    game.signal(0, :falling)
+    expect morning(game.view(1), names).lines().all(line => line.size <= 80)
+    for seat in 1..4 { game.signal(seat, :falling) }
+    game.play(game.on_duty(), any_move()) catch _ { game.play(game.on_duty(), :pass) }
+  }
+}
+
+fn any_move() -> Move {
+  [Move.sand, :leaves, :dig, :water(0), :water(6)][Sim.below(5)]
+}
