@@ -11,7 +11,7 @@ import ./weather { Weather, season_days }
 pub const max_keepers = 4
 pub const forecast_days = 3
 
-// The fields are private because most of them are secret. `view` says who may see what.
+// The fields are private because most of them are secret. Only `view` and `report` give them out.
 pub type Season {
   sky: [Weather; season_days],
   deck: Deck,
@@ -188,4 +188,15 @@ pub proof fn secrets_are_kept(a: Season, b: Season, seat: Size) {
   require a.mound.layers[a.eggs[seat].layer].heat == b.mound.layers[a.eggs[seat].layer].heat
 
   claim a.view(seat) == b.view(seat)
+}
+
+// What everyone learns at the end.
+pub data Report { sky: [Weather; season_days], moves: List<Move>, eggs: List<Egg>, mound: Mound }
+
+pub fn Season.report(self) -> Report? {
+  claim (result is none) == (@moves.size < season_days)
+  claim if result is some(report) { report.eggs == @eggs }
+
+  if not @is_over() { return none }
+  Report { sky: @sky, moves: @moves, eggs: @eggs, mound: @mound }
 }
