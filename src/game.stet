@@ -1,50 +1,170 @@
 // The people at one mound, and what each is told. Nothing here waits or reaches a connection.
+// A method that fails may have made edits, so its caller has to work on a draft.
+import ./cards { Move, Signal }
+import ./chart
 import ./protocol { Name }
 import ./refusal { Refusal }
-import ./season { max_keepers }
+import ./screen
+import ./season { Season, max_keepers }
 
 pub type ClientId = distinct Int
 
 // Whole lines for one client.
 pub data Letter { to: ClientId, text: Text }
 
-type Seat { name: Name, client: ClientId }
+// A keeper who goes during a season leaves a seat behind, since the egg is still there.
+type Presence = here(ClientId) | gone
 
-pub type Game { name: Name, seats: List<Seat> = [], letters: List<Letter> = [] }
+type Seat { name: Name, presence: Presence }
+
+pub type Game {
+  name: Name,
+  seats: List<Seat> = [],
+  season: Season? = none,
+  letters: List<Letter> = [],
+}
 
 pub fn Game.new(name: Name) -> Game { Game { name } }
 
 // Returns what has been said since the last call, in order.
 pub fn Game.take_letters(edit self) -> List<Letter> { replace(edit @letters, []) }
 
-pub fn Game.is_closed(self) -> Bool { @seats.is_empty() }
+pub fn Game.is_closed(self) -> Bool { @seats.all(seat => seat.presence is :gone) }
 
 // ## Coming and going
 
 pub fn Game.join(edit self, client: ClientId, name: Name) fails Refusal {
+  if @season is not none { fail Refusal.under_way }
   if @seats.any(seat => seat.name == name) { fail Refusal.name_taken }
   if @seats.size >= max_keepers { fail Refusal.mound_full }
-  @seats.push(Seat { name, client })
-  @tell_everyone("{name} joins. {@roll_call()}")
+  @seats.push(Seat { name, presence: :here(client) })
+  @tell_everyone("{name} joins. {@roll_call()}\n{start_prompt}")
 }
 
 pub fn Game.leave(edit self, client: ClientId) {
-  seat = @seats.remove(@seat_of(client))
-  @tell_everyone("{seat.name} leaves. {@roll_call()}")
+  seat = @seat_of(client)
+  name = @seats[seat].name
+  if @season is none {
+    _ = @seats.remove(seat)
+    return @tell_everyone("{name} leaves. {@roll_call()}")
+  }
+
+  @seats[seat].presence = :gone
+  @tell_everyone("{name} leaves, and the season goes on.")
+  @skip_the_absent()
 }
 
 fn Game.seat_of(self, client: ClientId) -> Size {
-  @seats.find_where(seat => seat.client == client) else panic("the client is at this mound")
+  @seats.find_where(seat => seat.presence == :here(client)) else panic("the client is seated here")
+}
+
+fn Game.is_here(self, seat: Size) -> Bool { @seats[seat].presence is :here(_) }
+
+// ## A keeper's commands
+
+pub fn Game.start(edit self, client: ClientId, seed: Int) fails Refusal {
+  if @season is not none { fail Refusal.under_way }
+  @season = Season(@seats.size, seed)
+  @tell_everyone("{@seats[@seat_of(client)].name} starts the season.")
+  @begin_day()
+}
+
+pub fn Game.look(edit self, client: ClientId) {
+  seat = @seat_of(client)
+  if @season is none { return @tell(seat, "{@roll_call()}\n{start_prompt}") }
+  @tell(seat, screen.morning(@view(seat), @names()))
+}
+
+pub fn Game.signal(edit self, client: ClientId, word: Signal) fails Refusal {
+  if @season is not none and @seats.size == 1 { fail Refusal.alone }
+  @record_signal(@seat_of(client), word)
+  @skip_the_absent()
+}
+
+pub fn Game.play(edit self, client: ClientId, move: Move) fails Refusal {
+  @record_move(@seat_of(client), move)
+  @skip_the_absent()
+}
+
+// ## The course of a day
+
+fn Game.begin_day(edit self) {
+  // A lone keeper has nobody to signal to, and goes straight to the move.
+  if @seats.size == 1 and edit @season is some(current) {
+    current.signal(0, :silent) catch _ { panic("a day begins with no signals") }
+  }
+
+  for seat in 0..@seats.size { @tell(seat, screen.morning(@view(seat), @names())) }
+}
+
+fn Game.record_signal(edit self, seat: Size, word: Signal) fails Refusal {
+  edit current = @season else fail Refusal.no_season
+  current.signal(seat, word)
+  if not current.yet_to_signal().is_empty() {
+    return @tell_everyone(screen.word(@seats[seat].name, word))
+  }
+
+  for each_seat in 0..@seats.size {
+    view = @view(each_seat)
+    @tell(each_seat, "{screen.signals(view, @names())}\n{screen.prompt(view, @names())}")
+  }
+}
+
+fn Game.record_move(edit self, seat: Size, move: Move) fails Refusal {
+  edit current = @season else fail Refusal.no_season
+  current.play(seat, move)
+  outcome = current.report()
+  @tell_everyone(screen.deed(@seats[seat].name, move))
+
+  report = outcome else return @begin_day()
+  @tell_everyone(chart.ending(report, @names()))
+  @season = none
+  @seats.retain(each_seat => each_seat.presence is :here(_))
+  @tell_everyone("\n{@roll_call()}\n> Type start for another season.")
+}
+
+// The seats that the season is waiting for.
+fn Game.awaited(self) -> List<Size> {
+  current = @season else return []
+  seats = current.yet_to_signal()
+  if seats.is_empty() { [current.on_duty()] } else { seats }
+}
+
+// Stops waiting: those who owe a signal are silent, or else the keeper on duty passes.
+fn Game.move_on(edit self) {
+  current = @season else panic("a season is under way")
+  (late, on_duty) = (current.yet_to_signal(), current.on_duty())
+  {
+    for seat in late { @record_signal(seat, :silent) }
+    if late.is_empty() { @record_move(on_duty, :pass) }
+  } catch refusal {
+    panic("an awaited keeper can always be silent or pass: {refusal}")
+  }
+}
+
+fn Game.skip_the_absent(edit self) {
+  while @season is not none
+      and @seats.any(seat => seat.presence is :here(_))
+      and not @awaited().any(seat => @is_here(seat)) {
+    @move_on()
+  }
 }
 
 // ## Telling
+
+const start_prompt = "> Type start once everyone is here."
+
+fn Game.view(self, seat: Size) -> season.View {
+  (@season else panic("a season is under way")).view(seat)
+}
 
 fn Game.names(self) -> List<Text> { @seats.map(seat => "{seat.name}") }
 
 fn Game.roll_call(self) -> Text { "At {@name}: {@names().join(", ")}." }
 
 fn Game.tell(edit self, seat: Size, text: Str) {
-  @letters.push(Letter { to: @seats[seat].client, text: "{text}\n" })
+  :here(client) = @seats[seat].presence else return
+  @letters.push(Letter { to: client, text: "{text}\n" })
 }
 
 fn Game.tell_everyone(edit self, text: Str) {

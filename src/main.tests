@@ -52,6 +52,88 @@ test "of six who join at once, four get a seat" with scenarios {
   })
 }
 
+// ## Playing
+
+// Seats the keepers in this order, starts a season, and returns each one's first morning.
+fn start_with(names: [Str]) -> List<Text> {
+  for name in names { _ = join(name) }
+  first = send(names[0], "start")
+  [first] + names[1..].map(name => receive(name))
+}
+
+test "a day is two signals, a move and a night" with scenarios {
+  with_server(() => {
+    _ = join("ann")
+    expect send("ann", each("fine", "pass")).starts_with("! No season is under way.")
+    _ = send("ann", "leave")
+    expect start_with(["ann", "bo"]).all(text => text.contains("=== Day 1 of 24, spring ==="))
+    expect send("bo", "start") == "! A season is under way at that mound.\n"
+    expect join("cy").ends_with("! A season is under way at that mound.\n")
+    expect send("cy", "look").starts_with("! Join a mound first")
+
+    expect send("ann", "cool") == "ann signals cool.\n"
+    expect send("ann", "pass") == "! Everyone has to signal before a card is played.\n"
+    expect send("bo", "fine")
+      == "ann signals cool.\nSignals: ann cool, bo fine.\nWaiting for ann to tend the mound.\n"
+    expect send("bo", "pass") == "! It isn't your turn to tend the mound.\n"
+    expect receive("ann").starts_with("Signals: ann cool, bo fine.\n> Your move: ")
+    expect send("ann", "pass").contains("bo tends the mound today.")
+    expect receive("bo")
+      .starts_with("ann leaves the mound alone, and draws a new hand.\n\n=== Day 2")
+  })
+}
+
+test "a lone keeper plays a season without signals, and can start another" with scenarios {
+  with_server(() => {
+    expect start_with(["ann"])[0].contains("\n> Your move: ")
+    expect send("ann", "fine") == "! There's nobody to signal to. Just make your move.\n"
+    expect not send("ann", "pass\n".repeat(23)).contains("Hatched")
+    ending = send("ann", "pass")
+    expect ending.contains("ann's egg, in layer 4") and ending.contains("\nHatched: ")
+    expect send("ann", "start").contains("=== Day 1 of 24")
+  })
+}
+
+test "keepers who all signal and move at once end exactly one day" with scenarios {
+  with_server(() => {
+    names: List<Str> = ["ann", "bo", "cy", "di"]
+    _ = start_with(names)
+    heard = simulate(only: [], () => {
+      signaled = tasks.map(names, name => send(name, "warm\ncold"))
+      moved = tasks.map(names, name => send(name, "pass"))
+      List.filled_by(4, i => signaled[i] + moved[i] + receive(names[i]))
+    })
+
+    for text in heard {
+      expect text.count("Signals: ann warm, bo warm, cy warm, di warm.") == 1
+      expect text.count("=== Day") == 1 and text.count("leaves the mound alone") == 1
+    }
+  })
+}
+
+test "a keeper who leaves is silent and passes, and has no seat next season" with scenarios {
+  with_server(() => {
+    _ = start_with(["ann", "bo"])
+    _ = send("bo", "fine")
+    _ = send("ann", "quit")
+    heard = receive("bo")
+    expect heard.contains("Signals: ann silent, bo fine.") and heard.contains("=== Day 2")
+
+    // bo signals on days 2 to 24, and moves on the even ones.
+    rest = send("bo", "fine\npass\n" + "fine\nfine\npass\n".repeat(11))
+    expect not rest.contains("\n! ")
+    expect rest.ends_with(" of 2.\n\nAt gully: bo.\n> Type start for another season.\n")
+  })
+}
+
+test "a mound's name is free once its last keeper leaves" with scenarios {
+  with_server(() => {
+    _ = start_with(["ann"])
+    _ = send("ann", "leave")
+    expect join("ann").starts_with("ann joins. At gully: ann.")
+  })
+}
+
 // ## Connections
 
 test "typos are forgiven, but not ten in a row" with scenarios {

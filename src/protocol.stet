@@ -1,10 +1,14 @@
 // What a player can type.
+import ./cards { Move, Signal }
 
 // Other players see a name, so it can't hold anything that would pass for a message.
 pub type Name = Text
   where 1 <= it.size <= 12 and it.bytes.all(byte => byte is 'a'..='z' | '0'..='9')
 
-pub type Command = join(keeper: Name, mound: Name) | leave | quit
+pub type Command = join(keeper: Name, mound: Name) | leave | quit | at_mound(Action)
+
+// What only a seated keeper can do.
+pub type Action = start | look | signal(Signal) | play(Move)
 
 // Says what to type instead.
 pub data NotACommand { hint: Text }
@@ -12,11 +16,27 @@ pub data NotACommand { hint: Text }
 // Ignores case and spare spaces.
 pub fn parse(line: [u8]) -> Command fails NotACommand {
   text = line.utf8_lossy().lower_ascii()
-  match text.words().list() {
+  words = text.words().list()
+  match words {
     ["join", keeper, mound] => :join(parse_name(keeper), parse_name(mound))
     ["join", ..] => fail NotACommand { hint: "Give your name and a mound's, as in: join ann gully" }
     ["leave"] => :leave
     ["quit"] => :quit
+    else => :at_mound(parse_action(words))
+  }
+}
+
+fn parse_action(words: [Str]) -> Action fails NotACommand {
+  match words {
+    ["start"] => :start
+    ["look"] => :look
+    ["sand"] => :play(:sand)
+    ["leaves"] => :play(:leaves)
+    ["dig"] => :play(:dig)
+    ["pass"] => :play(:pass)
+    ["water", number] if number.to_int() is some(layer) and layer >= 1 => :play(:water(layer - 1))
+    ["water", ..] => fail NotACommand { hint: "Give the layer's number, as in: water 1" }
+    [word] if Signal.from_name(word) is some(signal) and signal is not :silent => :signal(signal)
     else => fail NotACommand { hint: "That isn't a command. Type help for the list." }
   }
 }

@@ -9,6 +9,18 @@ test "a name is short and plain" {
   expect parse("join ann {name}") fails NotACommand { .. }
 }
 
+test "players count layers from 1" {
+  expect parse("water 1") == :at_mound(:play(:water(0)))
+  expect parse("water {each("", "0", "-9223372036854775808", "one", "1 2")}") fails NotACommand {
+    ..,
+  }
+}
+
+test "a signal is one of seven words, with nothing after it" {
+  expect parse("Rising") == :at_mound(:signal(:rising))
+  expect parse(each("silent", "thirtythree", "cold 31.2")) fails NotACommand { .. }
+}
+
 test "no line makes the parser panic" (line: List<u8>) {
   _ = parse(line) catch _ { :quit }
 }

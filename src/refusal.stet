@@ -14,4 +14,6 @@ pub table Refusal  | message: Str {
   not_your_turn    | "It isn't your turn to tend the mound."
   signals_first    | "Everyone has to signal before a card is played."
   no_such_card     | "You don't hold that card."
+  under_way        | "A season is under way at that mound."
+  alone            | "There's nobody to signal to. Just make your move."
 }

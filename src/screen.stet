@@ -20,7 +20,10 @@ pub fn morning(view: View, names: [Text]) -> Text {
   lines.push(reading(view))
   lines.push(progress(view))
   lines.push("Your hand: {view.hand.map(card => card.name).join(", ")}.")
-  if view.signals.any(signal => signal is not none) { lines.push(signals(view, names)) }
+  if names.size > 1 and view.signals.any(signal => signal is not none) {
+    lines.push(signals(view, names))
+  }
+
   lines.push(prompt(view, names))
   lines.join("\n")
 }
@@ -96,10 +99,14 @@ fn progress(view: View) -> Text {
 
 // ## Signals and moves
 
+pub fn word(name: Str, signal: Signal) -> Text {
+  if signal is :silent { "{name} is silent." } else { "{name} signals {signal}." }
+}
+
 pub fn signals(view: View, names: [Text]) -> Text {
   var words = List<Text>()
   for seat, signal in view.signals {
-    if signal is some(word) { words.push("{names[seat]} {word}") }
+    if signal is some(said) { words.push("{names[seat]} {said}") }
   }
 
   "Signals: {words.join(", ")}."
@@ -110,7 +117,7 @@ pub fn prompt(view: View, names: [Text]) -> Text {
   is_on_duty = view.on_duty == view.seat
   if view.signals[view.seat] is none {
     duty = if is_on_duty { "You tend" } else { "{names[view.on_duty]} tends" }
-    words = Signal.all.filter(word => word is not :silent).map(word => word.name)
+    words = Signal.all.filter(signal => signal is not :silent).map(signal => signal.name)
     "{duty} the mound today.\n> Signal one word: {words.join(", ")}"
   } else if view.signals.any(signal => signal is none) {
     "Waiting for the other signals."

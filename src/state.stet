@@ -3,7 +3,7 @@
 import shared_state { SharedState, Table, Tx, Visitor }
 import tasks
 import ./game { ClientId, Game }
-import ./protocol { Command, Name }
+import ./protocol { Action, Command, Name }
 import ./refusal { Refusal }
 
 const max_games = 5_000
@@ -82,7 +82,21 @@ pub fn State.run(edit self, edit tx: Tx, client: ClientId, command: Command) fai
       @tell(edit tx, client, "You leave the mound.\n")
     }
     :quit => @dismiss(edit tx, client, "Goodbye.\n")
+    :at_mound(action) => @act(edit tx, client, action)
   }
+}
+
+fn State.act(edit self, edit tx: Tx, client: ClientId, action: Action) fails Refusal {
+  mound = @clients.at(client).mound else fail Refusal.not_seated
+  edit current = @games.at_to_edit(mound)
+  match action {
+    :start => current.start(client, Random.below(Int.max_value()))
+    :look => current.look(client)
+    :signal(word) => current.signal(client, word)
+    :play(move) => current.play(client, move)
+  }
+
+  @deliver(edit tx, mound)
 }
 
 fn State.join(edit self, edit tx: Tx, client: ClientId, keeper: Name, mound: Name) fails Refusal {
