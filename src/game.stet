@@ -22,6 +22,7 @@ pub type Game {
   seats: List<Seat> = [],
   season: Season? = none,
   letters: List<Letter> = [],
+  waiting_since: MonotonicTime? = none,  // When a keeper began to wait for the others.
 }
 
 pub fn Game.new(name: Name) -> Game { Game { name } }
@@ -59,6 +60,8 @@ fn Game.seat_of(self, client: ClientId) -> Size {
 }
 
 fn Game.is_here(self, seat: Size) -> Bool { @seats[seat].presence is :here(_) }
+
+fn Game.here_count(self) -> Size { @seats.count(seat => seat.presence is :here(_)) }
 
 // ## A keeper's commands
 
@@ -104,6 +107,7 @@ fn Game.record_signal(edit self, seat: Size, word: Signal) fails Refusal {
     return @tell_everyone(screen.word(@seats[seat].name, word))
   }
 
+  @waiting_since = none
   for each_seat in 0..@seats.size {
     view = @view(each_seat)
     @tell(each_seat, "{screen.signals(view, @names())}\n{screen.prompt(view, @names())}")
@@ -114,6 +118,7 @@ fn Game.record_move(edit self, seat: Size, move: Move) fails Refusal {
   edit current = @season else fail Refusal.no_season
   current.play(seat, move)
   outcome = current.report()
+  @waiting_since = none
   @tell_everyone(screen.deed(@seats[seat].name, move))
 
   report = outcome else return @begin_day()
@@ -143,11 +148,31 @@ fn Game.move_on(edit self) {
 }
 
 fn Game.skip_the_absent(edit self) {
-  while @season is not none
-      and @seats.any(seat => seat.presence is :here(_))
-      and not @awaited().any(seat => @is_here(seat)) {
+  while @season is not none and @here_count() > 0 and not @awaited().any(seat => @is_here(seat)) {
     @move_on()
   }
+}
+
+// ## The clock
+
+// Call this after every change. The clock only runs while someone is kept waiting, so a lone keeper
+// can take their time, and so can a whole table that has stopped for tea.
+pub fn Game.note_time(edit self, now: MonotonicTime) {
+  @waiting_since = if @is_anyone_waiting() { @waiting_since else now } else { none }
+}
+
+fn Game.is_anyone_waiting(self) -> Bool {
+  @season is not none and @awaited().count(seat => @is_here(seat)) < @here_count()
+}
+
+pub fn Game.is_overdue(self, now: MonotonicTime, patience: Duration) -> Bool {
+  @waiting_since is some(since) and now - since >= patience
+}
+
+pub fn Game.time_out(edit self) {
+  @tell_everyone("Time is up.")
+  @move_on()
+  @skip_the_absent()
 }
 
 // ## Telling

@@ -6,13 +6,16 @@ import server/listener
 import ./state { Shared }
 import ./talk
 
+type Patience = Duration where it >= 1s
+
 data Options is cli.Cli {
-  listen: net.Address,  // where players connect
+  listen: net.Address,      // where players connect
+  patience: Patience = 2m,  // how long a keeper may keep the others waiting
 }
 
 // The exit code is 2 for a bad option, and 1 for any other failure.
 fn main() {
-  Options { listen: address } = cli.read<Options>("mound")
+  Options { listen: address, patience } = cli.read<Options>("mound")
   with Shared = state.new() {
     has_listened = listener.serve(
       address.host,
@@ -21,6 +24,7 @@ fn main() {
       port => Console.line("listening on {address.line_with_port(port)}"),
       connection => talk.handle_connection(edit connection),
       talk.send_goodbye,
+      background: () => state.keep_time(patience),
     )
     if not has_listened { tasks.quit(1) }
   }

@@ -134,6 +134,45 @@ test "a mound's name is free once its last keeper leaves" with scenarios {
   })
 }
 
+// ## The clock
+
+test "a keeper who keeps another waiting for two minutes is silent, or passes" with scenarios {
+  with_server(() => {
+    _ = start_with(["ann", "bo"])
+    _ = send("bo", "fine")
+    wait(100s)
+    _ = send("bo", "look")  // This mustn't restart the clock.
+    wait(15s)
+    expect receive("bo") == ""
+    wait(5s)
+    expect receive("bo").starts_with("Time is up.\nSignals: ann silent, bo fine.\n")
+
+    wait(110s)
+    expect receive("bo") == ""
+    wait(10s)
+    expect receive("bo").starts_with("Time is up.\nann leaves the mound alone")
+  })
+}
+
+test "the clock starts again for the move" with scenarios {
+  with_server(() => {
+    _ = start_with(["ann", "bo"])
+    _ = send("bo", "fine")
+    wait(110s)
+    _ = send("ann", "fine")
+    wait(110s)
+    expect receive("ann") == ""
+  })
+}
+
+test "the clock doesn't run while nobody is kept waiting" with scenarios {
+  with_server(() => {
+    _ = start_with(each(["ann"], ["ann", "bo"]))
+    wait(10m)
+    expect receive("ann") == ""
+  })
+}
+
 // ## Connections
 
 test "typos are forgiven, but not ten in a row" with scenarios {

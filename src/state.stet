@@ -96,7 +96,7 @@ fn State.act(edit self, edit tx: Tx, client: ClientId, action: Action) fails Ref
     :play(move) => current.play(client, move)
   }
 
-  @deliver(edit tx, mound)
+  @settle(edit tx, mound)
 }
 
 fn State.join(edit self, edit tx: Tx, client: ClientId, keeper: Name, mound: Name) fails Refusal {
@@ -108,18 +108,49 @@ fn State.join(edit self, edit tx: Tx, client: ClientId, keeper: Name, mound: Nam
 
   @games.at_to_edit(mound).join(client, keeper)
   @clients.at_to_edit(client).mound = mound
-  @deliver(edit tx, mound)
+  @settle(edit tx, mound)
 }
 
 fn State.leave(edit self, edit tx: Tx, client: ClientId) {
   mound = @clients.at_to_edit(client).mound.take() else panic("the client is seated")
   @games.at_to_edit(mound).leave(client)
-  @deliver(edit tx, mound)
+  @settle(edit tx, mound)
 }
 
-// Follows every change to a game. It posts what was said, and drops the game if it's closed.
-fn State.deliver(edit self, edit tx: Tx, mound: Name) {
+// Follows every change to a game. It sets the game's clock, posts what was said, and drops the
+// game if it's closed.
+fn State.settle(edit self, edit tx: Tx, mound: Name) {
+  @games.at_to_edit(mound).note_time(Clock.monotonic())
   letters = @games.at_to_edit(mound).take_letters()
   for letter in letters { @tell(edit tx, letter.to, letter.text) }
   if @games.at(mound).is_closed() { @games.remove(mound) }
+}
+
+// ## The clock
+
+// Moves on each game in which a keeper has waited too long, until the server stops.
+pub fn keep_time(patience: Duration) {
+  while tasks.sleep(1s) is :woke {
+    now = Clock.monotonic()
+    overdue = shared_state.read(
+      Shared,
+      state => state.games.keys_where((_, each_game) => each_game.is_overdue(now, patience)),
+    )
+    for mound in overdue {
+      // A bug in one game mustn't end the others.
+      tasks.isolated(() => {
+        shared_state.change(Shared, (state, tx) => state.time_out(edit tx, mound, now, patience))
+      }) catch why {
+        Log.line("couldn't move a game on: {why}")
+      }
+    }
+  }
+}
+
+fn State.time_out(edit self, edit tx: Tx, mound: Name, now: MonotonicTime, patience: Duration) {
+  // The late keeper may have answered, or everyone left, since the game was found.
+  edit late = @games.get_to_edit(mound) else return
+  if not late.is_overdue(now, patience) { return }
+  late.time_out()
+  @settle(edit tx, mound)
 }
