@@ -1,5 +1,6 @@
 // The people at one mound, and what each is told. Nothing here waits or reaches a connection.
 // A method that fails may have made edits, so its caller has to work on a draft.
+import sha256
 import ./cards { Move, Signal }
 import ./chart
 import ./protocol { Name }
@@ -7,15 +8,18 @@ import ./refusal { Refusal }
 import ./screen
 import ./season { Season, max_keepers }
 
+const max_time_deserted = 10m
+
 pub type ClientId = distinct Int
 
 // Whole lines for one client.
 pub data Letter { to: ClientId, text: Text }
 
-// A keeper who goes during a season leaves a seat behind, since the egg is still there.
-type Presence = here(ClientId) | gone
+// A keeper who goes during a season leaves a seat behind, since the egg is still there. One who's
+// away was cut off, and can come back with the seat's key.
+type Presence = here(ClientId) | away | gone
 
-type Seat { name: Name, presence: Presence }
+type Seat { name: Name, key: Text, presence: Presence }
 
 pub type Game {
   name: Name,
@@ -23,6 +27,7 @@ pub type Game {
   season: Season? = none,
   letters: List<Letter> = [],
   waiting_since: MonotonicTime? = none,  // When a keeper began to wait for the others.
+  pub readonly deserted_since: MonotonicTime? = none,
 }
 
 pub fn Game.new(name: Name) -> Game { Game { name } }
@@ -34,11 +39,11 @@ pub fn Game.is_closed(self) -> Bool { @seats.all(seat => seat.presence is :gone)
 
 // ## Coming and going
 
-pub fn Game.join(edit self, client: ClientId, name: Name) fails Refusal {
+pub fn Game.join(edit self, client: ClientId, name: Name, key: Str) fails Refusal {
   if @season is not none { fail Refusal.under_way }
   if @seats.any(seat => seat.name == name) { fail Refusal.name_taken }
   if @seats.size >= max_keepers { fail Refusal.mound_full }
-  @seats.push(Seat { name, presence: :here(client) })
+  @seats.push(Seat { name, key, presence: :here(client) })
   @tell_everyone("{name} joins. {@roll_call()}\n{start_prompt}")
 }
 
@@ -55,6 +60,28 @@ pub fn Game.leave(edit self, client: ClientId) {
   @skip_the_absent()
 }
 
+pub fn Game.cut_off(edit self, client: ClientId) {
+  if @season is none { return @leave(client) }
+  seat = @seat_of(client)
+  @seats[seat].presence = :away
+  @tell_everyone("{@seats[seat].name} was cut off, and may come back. The season goes on.")
+  @skip_the_absent()
+}
+
+// A connection can die unnoticed, so the key also takes a seat from a client that seems to be here.
+// Returns that client.
+pub fn Game.come_back(edit self, client: ClientId, key: Str) -> ClientId? fails Refusal {
+  seat = @seats.find_where(each_seat => sha256.constant_time_eq(each_seat.key.bytes, key.bytes))
+    else fail Refusal.wrong_key
+  if @seats[seat].presence is :gone { fail Refusal.wrong_key }
+
+  before = replace(edit @seats[seat].presence, :here(client))
+  @tell_everyone("{@seats[seat].name} is back.")
+  @look(client)
+  @skip_the_absent()
+  if before is :here(ousted) { ousted } else { none }
+}
+
 fn Game.seat_of(self, client: ClientId) -> Size {
   @seats.find_where(seat => seat.presence == :here(client)) else panic("the client is seated here")
 }
@@ -69,6 +96,10 @@ pub fn Game.start(edit self, client: ClientId, seed: Int) fails Refusal {
   if @season is not none { fail Refusal.under_way }
   @season = Season(@seats.size, seed)
   @tell_everyone("{@seats[@seat_of(client)].name} starts the season.")
+  for seat in 0..@seats.size {
+    @tell(seat, "If you're cut off, connect again and type:\n  return {@name} {@seats[seat].key}")
+  }
+
   @begin_day()
 }
 
@@ -159,6 +190,7 @@ fn Game.skip_the_absent(edit self) {
 // can take their time, and so can a whole table that has stopped for tea.
 pub fn Game.note_time(edit self, now: MonotonicTime) {
   @waiting_since = if @is_anyone_waiting() { @waiting_since else now } else { none }
+  @deserted_since = if @here_count() == 0 { @deserted_since else now } else { none }
 }
 
 fn Game.is_anyone_waiting(self) -> Bool {
@@ -167,9 +199,15 @@ fn Game.is_anyone_waiting(self) -> Bool {
 
 pub fn Game.is_overdue(self, now: MonotonicTime, patience: Duration) -> Bool {
   @waiting_since is some(since) and now - since >= patience
+    or @deserted_since is some(left_at) and now - left_at >= max_time_deserted
 }
 
 pub fn Game.time_out(edit self) {
+  if @here_count() == 0 {
+    for edit seat in @seats { seat.presence = :gone }
+    return
+  }
+
   @tell_everyone("Time is up.")
   @move_on()
   @skip_the_absent()

@@ -134,6 +134,63 @@ test "a mound's name is free once its last keeper leaves" with scenarios {
   })
 }
 
+// ## Coming back
+
+// The command that a keeper was given at the start.
+fn return_line(first_morning: Str) -> Text {
+  first_morning.lines().first_where(line => line.starts_with("  return ")) else panic("no key")
+}
+
+test "a keeper who's cut off comes back to the same egg and hand" with scenarios {
+  with_server(() => {
+    mornings = start_with(["ann", "bo"])
+    expect return_line(mornings[0]) != return_line(mornings[1])
+    before = send("bo", "look")
+    close("bo")
+    expect receive("ann") == "bo was cut off, and may come back. The season goes on.\n"
+
+    expect send("bo again", return_line(mornings[1])).ends_with("bo is back.\n{before}")
+    expect send("bo again", "hot") == "bo signals hot.\n"
+  })
+}
+
+test "a wrong key, or the key of a keeper who left, gets no seat" with scenarios {
+  with_server(() => {
+    mornings = start_with(["ann", "bo"])
+    _ = send("bo", "leave")
+    line = each("return gully 00", "return ridge 00", return_line(mornings[1]))
+    reply = write_bytes("eve", "{line}\n", 1s)
+    expect reply.bytes().ends_with("! No seat is being kept for that key. Goodbye.\n")
+    expect reply.is_closed()
+  })
+}
+
+test "of several connections with one key, just one keeps the seat" with scenarios {
+  with_server(() => {
+    line = return_line(start_with(["ann", "bo"])[0])
+    heard =
+      simulate(only: [], () => tasks.map_index(3, i => send("new{i}", line) + receive("new{i}")))
+    expect heard.count(text => text.contains("on another connection. Goodbye.\n")) == 2
+    expect receive("ann").ends_with("on another connection. Goodbye.\n")
+    expect receive("bo") == "ann is back.\n".repeat(3)
+  })
+}
+
+test "a deserted season is kept for ten minutes" with scenarios {
+  with_server(() => {
+    line = return_line(start_with(["ann"])[0])
+    close("ann")
+    wait(9m)
+    expect send("ann", line).contains("=== Day 1 of 24")
+    close("ann")
+    wait(9m)
+    expect join("bo").ends_with("! A season is under way at that mound.\n")
+    _ = send("bo", "quit")
+    wait(2m)
+    expect join("cy").contains("At gully: cy.")
+  })
+}
+
 // ## The clock
 
 test "a keeper who keeps another waiting for two minutes is silent, or passes" with scenarios {

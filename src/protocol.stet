@@ -5,7 +5,12 @@ import ./cards { Move, Signal }
 pub type Name = Text
   where 1 <= it.size <= 12 and it.bytes.all(byte => byte is 'a'..='z' | '0'..='9')
 
-pub type Command = join(keeper: Name, mound: Name) | leave | quit | at_mound(Action)
+pub type Command =
+  | join(keeper: Name, mound: Name)
+  | come_back(mound: Name, key: Text)
+  | leave
+  | quit
+  | at_mound(Action)
 
 // What only a seated keeper can do.
 pub type Action = start | look | signal(Signal) | play(Move)
@@ -20,6 +25,8 @@ pub fn parse(line: [u8]) -> Command fails NotACommand {
   match words {
     ["join", keeper, mound] => :join(parse_name(keeper), parse_name(mound))
     ["join", ..] => fail NotACommand { hint: "Give your name and a mound's, as in: join ann gully" }
+    ["return", mound, key] => :come_back(parse_name(mound), key)
+    ["return", ..] => fail NotACommand { hint: "Give the mound's name and your key." }
     ["leave"] => :leave
     ["quit"] => :quit
     else => :at_mound(parse_action(words))

@@ -1,5 +1,6 @@
 // The state that all connections share: who is connected, and the game at each mound. A change
 // runs on a draft, so if it's refused or panics, the state stays as it was.
+import codec
 import shared_state { SharedState, Table, Tx, Visitor }
 import tasks
 import ./game { ClientId, Game }
@@ -41,7 +42,11 @@ pub fn State.connect(edit self) -> ClientId {
 
 // It's safe to call this twice.
 pub fn State.disconnect(edit self, edit tx: Tx, client: ClientId) {
-  if @is_seated(client) { @leave(edit tx, client) }
+  if @clients.get(client)?.mound is some(mound) {
+    @games.at_to_edit(mound).cut_off(client)
+    @settle(edit tx, mound)
+  }
+
   @clients.remove(client)
 }
 
@@ -76,12 +81,16 @@ fn State.dismiss(edit self, edit tx: Tx, client: ClientId, text: Str) {
 pub fn State.run(edit self, edit tx: Tx, client: ClientId, command: Command) fails Refusal {
   match command {
     :join(keeper, mound) => @join(edit tx, client, keeper, mound)
+    :come_back(mound, key) => @come_back(edit tx, client, mound, key)
     :leave => {
       if not @is_seated(client) { fail Refusal.not_seated }
       @leave(edit tx, client)
       @tell(edit tx, client, "You leave the mound.\n")
     }
-    :quit => @dismiss(edit tx, client, "Goodbye.\n")
+    :quit => {
+      if @is_seated(client) { @leave(edit tx, client) }
+      @dismiss(edit tx, client, "Goodbye.\n")
+    }
     :at_mound(action) => @act(edit tx, client, action)
   }
 }
@@ -102,11 +111,31 @@ fn State.act(edit self, edit tx: Tx, client: ClientId, action: Action) fails Ref
 fn State.join(edit self, edit tx: Tx, client: ClientId, keeper: Name, mound: Name) fails Refusal {
   if @is_seated(client) { fail Refusal.already_seated }
   if not @games.has(mound) {
-    if @games.size() >= max_games { fail Refusal.no_room }
+    if @games.size() >= max_games { @drop_longest_deserted() }
     @games.put(mound, Game.new(mound))
   }
 
-  @games.at_to_edit(mound).join(client, keeper)
+  @games.at_to_edit(mound).join(client, keeper, codec.hex(Random.bytes(16)))
+  @clients.at_to_edit(client).mound = mound
+  @settle(edit tx, mound)
+}
+
+// Deserted games cost nothing to make, so they mustn't be able to keep new players out.
+fn State.drop_longest_deserted(edit self) fails Refusal {
+  deserted = @games.keys_where((_, each_game) => each_game.deserted_since is not none)
+  longest = deserted.min_by(mound => @games.at(mound).deserted_since else panic("it's deserted"))
+    else fail Refusal.no_room
+  @games.remove(longest)
+}
+
+fn State.come_back(edit self, edit tx: Tx, client: ClientId, mound: Name, key: Str) fails Refusal {
+  if @is_seated(client) { fail Refusal.already_seated }
+  edit kept = @games.get_to_edit(mound) else fail Refusal.wrong_key
+  if kept.come_back(client, key) is some(ousted) {
+    @clients.at_to_edit(ousted).mound = none
+    @dismiss(edit tx, ousted, "Your seat was taken up on another connection. Goodbye.\n")
+  }
+
   @clients.at_to_edit(client).mound = mound
   @settle(edit tx, mound)
 }
@@ -128,7 +157,7 @@ fn State.settle(edit self, edit tx: Tx, mound: Name) {
 
 // ## The clock
 
-// Moves on each game in which a keeper has waited too long, until the server stops.
+// Moves on each game that has waited too long for a keeper, until the server stops.
 pub fn keep_time(patience: Duration) {
   while tasks.sleep(1s) is :woke {
     now = Clock.monotonic()

@@ -58,6 +58,7 @@ pub fn handle_connection(edit connection: listener.Connection) {
       (shared, tx) => shared.run(edit tx, guest.client, command),
     ) catch refusal {
       connection.send("! {refusal.message}\n")
+      if refusal is :wrong_key { return }
     }
   }
 }
