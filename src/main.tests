@@ -32,6 +32,14 @@ test "keepers at one mound hear of each other, and not of other mounds" with sce
   })
 }
 
+test "a newcomer can read the rules and the commands" with scenarios {
+  with_server(() => {
+    expect send("ann", "rules")
+      .contains("at 32 to 36 C, and hatches if it grew on 16 of the 24 days.")
+    expect send("ann", "help").starts_with("join NAME MOUND")
+  })
+}
+
 test "a client has one seat, and a name has one owner" with scenarios {
   with_server(() => {
     _ = join("ann")

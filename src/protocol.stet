@@ -10,6 +10,8 @@ pub type Command =
   | come_back(mound: Name, key: Text)
   | leave
   | quit
+  | help
+  | rules
   | at_mound(Action)
 
 // What only a seated keeper can do.
@@ -29,6 +31,8 @@ pub fn parse(line: [u8]) -> Command fails NotACommand {
     ["return", ..] => fail NotACommand { hint: "Give the mound's name and your key." }
     ["leave"] => :leave
     ["quit"] => :quit
+    ["help"] => :help
+    ["rules"] => :rules
     else => :at_mound(parse_action(words))
   }
 }

@@ -4,6 +4,7 @@ import codec
 import shared_state { SharedState, Table, Tx, Visitor }
 import tasks
 import ./game { ClientId, Game }
+import ./help
 import ./protocol { Action, Command, Name }
 import ./refusal { Refusal }
 
@@ -91,6 +92,8 @@ pub fn State.run(edit self, edit tx: Tx, client: ClientId, command: Command) fai
       if @is_seated(client) { @leave(edit tx, client) }
       @dismiss(edit tx, client, "Goodbye.\n")
     }
+    :help => @tell(edit tx, client, help.commands)
+    :rules => @tell(edit tx, client, help.rules())
     :at_mound(action) => @act(edit tx, client, action)
   }
 }

@@ -4,6 +4,7 @@ import shared_state
 import tasks
 import server/listener
 import ./game { ClientId }
+import ./help
 import ./protocol
 import ./state { Shared }
 
@@ -11,13 +12,6 @@ const max_line_size = 256
 const max_typos_in_a_row = 10  // After this many, the client must be speaking another protocol.
 const idle_time_unseated = 5m
 const idle_time_seated = 30m
-
-const welcome = """
-  KEEPER OF THE MOUND
-  Type join, your name and a name for your mound, as in: join ann gully
-  Friends who name the same mound play with you.
-
-  """
 
 pub const options: listener.Options = listener.Options {
   shutdown_timeout: 4s,
@@ -36,7 +30,7 @@ fn disconnect(client: ClientId) {
 
 pub fn handle_connection(edit connection: listener.Connection) {
   guest = Guest { client: shared_state.change(Shared, (shared, _) => shared.connect()) }
-  connection.send(welcome)
+  connection.send(help.welcome)
   var typos = 0
   loop {
     outbox = shared_state.change(Shared, (shared, _) => shared.take_outbox(guest.client))
