@@ -51,3 +51,60 @@ test "a season has 24 days, shared equally" {
   expect season.signal(0, :fine) fails :no_season
   expect season.play(0, :pass) fails :no_season
 }
+
+// ## Balance
+// These play whole seasons with only what a keeper can see, to show that skill matters.
+
+type Style = idle | always_water | thoughtful
+
+fn honest_signal(view: View) -> Signal {
+  if view.temperature < 335 { :cool } else if view.temperature > 345 { :warm } else { :fine }
+}
+
+// The moves that a keeper would like to make, best first.
+fn wishes(style: Style, view: View) -> List<Move> {
+  if style is :idle { return [] }
+  if style is :always_water { return [:water(0)] }
+
+  (shallow, deep) = (view.signals[0], view.signals[view.signals.size - 1])
+  top = view.fills.size - 1
+  is_sunny = view.forecast[0].heat > 340
+  var moves = List<Move>()
+  if deep == :cool and view.fills[0] is :dry_leaves { moves.push(:water(0)) }
+  if shallow == :cool and is_sunny { moves.append([:leaves, :sand]) }
+  if shallow == :cool and view.fills[top] is :dry_leaves { moves.push(:water(top)) }
+  if shallow == :warm and not is_sunny { moves.append([:sand, :leaves]) }
+  if view.forecast[0] is :sun and view.fills[top] is :sand { moves.push(:leaves) }
+  moves
+}
+
+// How many eggs in a hundred hatch, over a hundred seasons.
+fn hatch_rate(style: Style, keepers: Int) -> Int {
+  var hatched = 0
+  for seed in 0..100 {
+    var season = Season(keepers, seed)
+    while not season.is_over() {
+      for seat in 0..keepers { season.signal(seat, honest_signal(season.view(seat))) }
+
+      on_duty = season.on_duty()
+      for move in wishes(style, season.view(on_duty)) + [Move.pass] {
+        season.play(on_duty, move) catch _ { continue }
+        break
+      }
+    }
+
+    hatched += season.eggs.count(each_egg => each_egg.hatches())
+  }
+
+  hatched / keepers
+}
+
+test "neglect and blind watering hatch few eggs, and heeding the signals hatches many" {
+  keepers = each(1..=4)
+  expect hatch_rate(:idle, keepers) < 15
+  expect hatch_rate(:always_water, keepers) < 25
+
+  // A lone keeper has one late reading, from the middle, to steer both the bed and the cover by.
+  (low, high) = if keepers == 1 { (40, 60) } else { (70, 90) }
+  expect low <= hatch_rate(:thoughtful, keepers) <= high
+}
