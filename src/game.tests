@@ -1,0 +1,87 @@
+import ./heat { degrees }
+
+type Who = Int where 0 <= it < 4
+
+type Step =
+  | speak(Who, Signal)
+  | move(Who, Move)
+  | look(Who)
+  | cut_off(Who)
+  | come_back(Who)
+  | leave(Who)
+  | time_out
+  | finish_day
+
+fn four_keepers(seed: Int) -> Game {
+  var game = Game("gully")
+  for who in 0..4 { game.join(ClientId(who), "k{who}", "key{who}") }
+
+  game.start(ClientId(0), seed)
+  game
+}
+
+fn Game.has(self, who: Who) -> Bool { @seats.any(seat => seat.presence == :here(ClientId(who))) }
+
+// Does what the server would, for a client that could have sent this.
+fn Game.take_step(edit self, step: Step) fails Refusal {
+  match step {
+    :speak(who, word) => if @has(who) { @signal(ClientId(who), word) }
+    :move(who, move) => if @has(who) { @play(ClientId(who), move) }
+    :look(who) => if @has(who) { @look(ClientId(who)) }
+    :cut_off(who) => if @has(who) { @cut_off(ClientId(who)) }
+    :come_back(who) => if not @has(who) { _ = @come_back(ClientId(who), "key{who}") }
+    :leave(who) => if @has(who) { @leave(ClientId(who)) }
+    :time_out => if @is_anyone_waiting() { @time_out() }
+    :finish_day => for _ in 0..2 {
+      if @season is not none and @here_count() > 0 { @time_out() }
+    }
+  }
+}
+
+// Each reading in a letter is one that its own keeper's egg has had.
+fn Game.expect_private(self, letter: Letter) {
+  own = @view(Int(letter.to)).egg
+  known = own.history.map(heat => degrees(heat)) + ["32.0"]
+  readings = letter.text.words().filter(word => word.has('.') and word.to_float() is not none)
+  expect readings.all(word => known.has(word))
+}
+
+test "whatever keepers do, nobody waits for an absent one or hears of another's egg" (
+  seed: Int,
+  steps: List<Step>,
+) {
+  var game = four_keepers(seed)
+  for step in steps {
+    var draft = copy game
+    draft.take_step(step) catch _ { continue }
+    game = draft
+    if game.season is none { return }
+
+    expect game.here_count() == 0 or game.awaited().any(seat => game.is_here(seat))
+    for letter in game.take_letters() { game.expect_private(letter) }
+  }
+}
+
+test "for a whole season, each keeper is sent just their own egg's reading" (seed: Int) {
+  var game = four_keepers(seed)
+  for _ in 1..24 {
+    _ = game.take_letters()
+    game.take_step(:finish_day)
+    letters = game.take_letters()
+    for letter in letters { game.expect_private(letter) }
+    for who in 0..4 {
+      reading = "Your egg: {degrees(game.view(who).temperature)} C"
+      expect letters.any(letter => letter.to == ClientId(who) and letter.text.contains(reading))
+    }
+  }
+}
+
+test "a keeper who comes back to a deserted mound isn't left waiting for the others" {
+  var game = four_keepers(1)
+  game.signal(ClientId(1), :fine)
+  for who in [1, 2, 3, 0] { game.cut_off(ClientId(who)) }
+  expect game.view(1).day == 0
+
+  _ = game.come_back(ClientId(1), "key1")
+  expect game.view(1).day == 1 and game.awaited().has(1)
+}
