@@ -1,0 +1,61 @@
+// Plays whole seasons against the built server, at many mounds at once, over real sockets.
+// The program's path is in PROGRAM, and a free port in PORT.
+import exec
+import net
+import settings
+import tasks
+
+const mounds = 100
+const keepers = 4
+
+// Reads until `wanted` has arrived, and returns all that was read.
+fn read_until(client: net.Conn, wanted: Str) -> Text {
+  var heard = ""
+  while not heard.contains(wanted) {
+    heard.add((client.next() else panic("the server hung up")).utf8_lossy())
+  }
+
+  if heard.contains("\n! ") or heard.starts_with("! ") { panic("a command was refused") }
+  heard
+}
+
+fn play_season(port: net.Port, mound: Int) {
+  var clients = List<net.Conn>()
+  for seat in 0..keepers {
+    clients.push(net.connect("127.0.0.1", port))
+    clients[seat].add("join k{seat} m{mound}\n".bytes)
+    _ = read_until(clients[seat], "k{seat} joins.")
+  }
+
+  clients[0].add("start\n".bytes)
+  for day in 0..24 {
+    for client in clients {
+      _ = read_until(client, "=== Day {day + 1} of 24")
+      client.add("fine\n".bytes)
+    }
+
+    // The keeper on duty makes the first move that's offered.
+    on_duty = clients[day % keepers]
+    offer = read_until(on_duty, " pass\n").cut_text("> Your move: ").1 else panic("no offer")
+    on_duty.add("{offer.cut(',').0.trim()}\n".bytes)
+  }
+
+  for client in clients {
+    ending = read_until(client, "another season")
+    if ending.count("(O grew, x didn't)") != keepers { panic("an egg has no chart") }
+    if not ending.contains("\nHatched: ") { panic("the hatchlings weren't counted") }
+  }
+}
+
+fn main() {
+  program = Env.get("PROGRAM") else panic("PROGRAM isn't set")
+  port = settings.port("PORT") else panic("PORT isn't set")
+  command = exec.any_program(program, ["--listen", "127.0.0.1:{port}"])
+  :started(server) = exec.start(command, exec.Start { output: :pipe, error: :inherit })
+    else panic("the server didn't start")
+  if Exec.stream(server, :output)?.next() is none { panic("the server didn't start") }
+
+  _ = tasks.map_index(mounds, mound => play_season(port, mound))
+
+  if exec.stop(server, :term, 10s) is not :exited(0) { panic("the server didn't stop cleanly") }
+}
