@@ -19,6 +19,12 @@ pub fn pass(layers: [Layer], weather: Weather) -> Night {
   claim total_heat(result.layers) == total_heat(layers) + result.rot + result.weather
   claim 0 <= result.rot <= rot_heat * layers.count(layer => layer.fill is :wet_leaves(_))
 
+  // Only the top layer meets the weather, and what it gains by that is all that's put down to it.
+  spec last = layers.size - 1
+  claim every at in 0..last { result.layers[at] == rot(conducted(layers, at)) }
+  claim result.layers[last] == expose(rot(conducted(layers, last)), weather)
+  claim result.weather == result.layers[last].heat - rot(conducted(layers, last)).heat
+
   spread = conduct(layers)
   var morning = spread.map(layer => rot(layer))
   top = morning.size - 1

@@ -5,6 +5,7 @@ import ./cards { Deck, Hand, Move, Signal, card_for }
 import ./egg { Egg, EggLayer }
 import ./heat { Heat }
 import ./mound { Fill, Layer, Mound }
+import ./night
 import ./refusal { Refusal }
 import ./weather { Weather, season_days }
 
@@ -88,6 +89,17 @@ spec fn Season.allows(self, seat: Size, move: Move) -> Bool {
     }
 }
 
+// The layers once a move has been made, before the night.
+spec fn tended(layers: [Layer], move: Move, today: Weather) -> [Layer] {
+  match move {
+    :sand => layers + [Layer { fill: :sand, heat: today.heat }]
+    :leaves => layers + [Layer { fill: :dry_leaves, heat: today.heat }]
+    :dig => layers[..layers.size - 1]
+    :water(at) => layers[..at] + [Layer { ..layers[at], fill: :wet_leaves(3) }] + layers[at + 1..]
+    :pass => layers
+  }
+}
+
 // Makes the day's move, and ends the day.
 pub fn Season.play(edit self, seat: Size, move: Move) fails Refusal {
   // **Fair turns.**
@@ -96,6 +108,17 @@ pub fn Season.play(edit self, seat: Size, move: Move) fails Refusal {
   claim if succeeds {
     @moves == old @moves + [move] and every signal in @signals { signal is none }
   }
+
+  // A day is that move and one night, under the weather that was forecast.
+  claim if succeeds {
+    @mound.layers
+      == night.pass(
+        tended(old @mound.layers, move, @sky[old @moves.size]),
+        @sky[old @moves.size],
+      ).layers
+  }
+
+  claim @sky == old @sky
 
   // Each egg stays where it is, and lives through the day that its own layer had.
   claim @eggs.size == old @eggs.size
