@@ -17,3 +17,28 @@
 6. **Nobody plays out of turn,** before everyone has signaled, or with a card that they don't hold.
    A move that's refused changes nothing.
 7. **One keeper can't hold up the rest** by going quiet or by going away.
+
+## Other rules that a player would notice
+- The mound is a bed of leaves, four layers of sand for the eggs, and up to three layers of cover.
+  Layers are added and removed only at the top, but any leaves can be wetted. It starts at 32 C, with
+  one layer of sand as cover.
+- The first to join gets the shallowest egg, and the first turn. Eggs lie in layer 4 for one keeper,
+  5 and 2 for two, 5, 4 and 2 for three, and 5 to 2 for four.
+- One card is played each day, however many keepers there are. A hand is three cards, and private. A
+  pack is 3 sand, 3 leaves, 3 dig and 4 water, and a new one is shuffled when it runs out.
+- Each night, neighbors trade 40% of their difference if both are sand, and 30% otherwise, rounded
+  toward nothing. Then wet leaves rot. Then the top closes 40% of its gap to the weather if it's
+  sand, and 10% if it's leaves. No heat goes into the ground.
+- Watering, or rain on leaves at the top, sets them to three wet nights, and doesn't add up. Leaves
+  never rot away.
+- An egg never dies of heat or cold. It only fails to grow that day.
+- A signal needn't be true. A lone keeper doesn't signal.
+- Names are 1 to 12 letters or digits, and case is ignored. Nobody can join during a season.
+- The clock runs only while a connected keeper is waiting for another, and starts again for the move.
+- A keeper who has left or been cut off is silent and passes, and has no seat in the next season.
+- One who was cut off can come back with the key shown at the start, which also takes the seat from
+  an old connection. One who typed `leave` or `quit` can't.
+- A season whose keepers are all cut off is kept for ten minutes. The server holds 5,000 mounds, and
+  when it's full, the one that's been deserted longest makes way.
+- A connection is closed after a wrong key, ten lines in a row that aren't commands, a line of over
+  256 bytes, 32 KB of unsent output, or silence for 5 minutes (30 with a seat).

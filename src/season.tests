@@ -101,7 +101,7 @@ fn hatch_rate(style: Style, keepers: Int) -> Int {
 
 test "neglect and blind watering hatch few eggs, and heeding the signals hatches many" {
   keepers = each(1..=4)
-  expect hatch_rate(:idle, keepers) < 15
+  expect hatch_rate(:idle, keepers) < 5
   expect hatch_rate(:always_water, keepers) < 25
 
   // A lone keeper has one late reading, from the middle, to steer both the bed and the cover by.
