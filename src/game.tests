@@ -42,8 +42,9 @@ fn Game.take_step(edit self, step: Step) fails Refusal {
 fn Game.expect_private(self, letter: Letter) {
   own = @view(Int(letter.to)).egg
   known = own.history.map(heat => degrees(heat)) + ["32.0"]
-  readings = letter.text.words().filter(word => word.has('.') and word.to_float() is not none)
-  expect readings.all(word => known.has(word))
+  words = letter.text.words().map(word => word.trim_suffix("."))
+  readings = words.filter(word => word.has('.') and word.to_float() is not none)
+  expect readings.filter(word => not known.has(word)) == []
 }
 
 test "whatever keepers do, nobody waits for an absent one or hears of another's egg" (
@@ -84,4 +85,8 @@ test "a keeper who comes back to a deserted mound isn't left waiting for the oth
 
   _ = game.come_back(ClientId(1), "key1")
   expect game.view(1).day == 1 and game.awaited().has(1)
+}
+
+test "the layer's number in a watering isn't taken for a reading" {
+  four_keepers(1).expect_private(Letter { to: ClientId(1), text: screen.deed("k0", :water(0)) })
 }
