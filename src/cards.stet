@@ -32,6 +32,10 @@ pub type Deck { rng: Rng, pile: List<Card> = [] }
 pub fn Deck.new(rng: Rng) -> Deck { Deck { rng } }
 
 pub fn Deck.draw(edit self) -> Card {
+  // A card that's drawn has left the pile, so it doesn't come again until the next pack.
+  claim if not (old @pile).is_empty() { @pile + [result] == old @pile }
+  claim if (old @pile).is_empty() { @pile.size == 12 }
+
   if @pile.is_empty() {
     for card in Card.all { @pile.grow_by(card.copies, card) }
     @rng.shuffle(edit @pile)
@@ -41,6 +45,18 @@ pub fn Deck.draw(edit self) -> Card {
 }
 
 pub fn Deck.draw_hand(edit self) -> Hand { [@draw(), @draw(), @draw()] }
+
+// These say what a draw would give and leave, for claims, which can't edit a deck.
+pub fn Deck.top(self) -> Card {
+  var deck = copy self
+  deck.draw()
+}
+
+pub fn Deck.rest(self) -> Deck {
+  var deck = copy self
+  _ = deck.draw()
+  deck
+}
 
 test "every thirteen cards are one whole pack" (seed: Int) {
   var deck = Deck(random.new(seed))

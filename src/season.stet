@@ -100,6 +100,21 @@ spec fn tended(layers: [Layer], move: Move, today: Weather) -> [Layer] {
   }
 }
 
+// Whether `hand` and `deck` become `new_hand` and `new_deck` when their keeper makes this move.
+spec fn is_redrawn(hand: Hand, deck: Deck, move: Move, new_hand: Hand, new_deck: Deck) -> Bool {
+  if move is :pass {
+    new_hand == [deck.top(), deck.rest().top(), deck.rest().rest().top()]
+      and identical(new_deck, deck.rest().rest().rest())
+  } else {
+    slot = hand.find_where(card => card == card_for(move))
+    slot is not none
+      and (every i in 0..3 {
+        new_hand[i] == if i == slot { deck.top() } else { hand[i] }
+      })
+      and identical(new_deck, deck.rest())
+  }
+}
+
 // Makes the day's move, and ends the day.
 pub fn Season.play(edit self, seat: Size, move: Move) fails Refusal {
   // **Fair turns.**
@@ -119,6 +134,12 @@ pub fn Season.play(edit self, seat: Size, move: Move) fails Refusal {
   }
 
   claim @sky == old @sky
+
+  // **A played card is spent,** and its own keeper draws the next. A pass draws a whole new hand.
+  claim every other in 0..@hands.size { other == seat or @hands[other] == (old @hands)[other] }
+  claim if succeeds {
+    is_redrawn((old @hands)[seat], old @deck, move, @hands[seat], @deck)
+  }
 
   // Each egg stays where it is, and lives through the day that its own layer had.
   claim @eggs.size == old @eggs.size

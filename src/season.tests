@@ -30,6 +30,24 @@ test "a card is played from the hand, and replaced from the deck" {
   expect season.hands[0] == deck.draw_hand()
 }
 
+test "the keeper who played draws, and the others keep their hands" (seed: Int) {
+  var season = Season(4, seed)
+  for day in 0..24 {
+    season.all_signal()
+    seat = day % 4
+    var hands = copy season.hands, deck = copy season.deck
+    if hands[seat].find(:water) is some(slot) {
+      season.play(seat, :water(0))
+      hands[seat][slot] = deck.draw()
+    } else {
+      season.play(seat, :pass)
+      hands[seat] = [deck.draw(), deck.draw(), deck.draw()]
+    }
+
+    expect season.hands == hands
+  }
+}
+
 test "a new layer is what its card says, and as warm as the day" {
   var pile = Mound.new()
   work(edit pile, :leaves, :frost)
