@@ -27,6 +27,7 @@ pub fn lay(keepers: Int) -> List<Egg> {
   claim result.size == keepers
   claim every i in 0..keepers { result[i].history.is_empty() }
   claim every i in 1..keepers { result[i].layer < result[i - 1].layer }
+  claim if keepers > 1 { result[0].layer == 4 and result[keepers - 1].layer == 1 }
 
   match keepers {
     1 => [Egg(3)]

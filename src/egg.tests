@@ -20,3 +20,8 @@ test "an egg hatches on sixteen good days, and not on fifteen" {
   egg.end_day(Mound.new())
   expect egg.hatches()
 }
+
+test "each size of table has its own depths, shallowest first" {
+  depths = List.filled_by(4, i => lay(i + 1).map(egg => egg.layer + 1))
+  expect depths == [[4], [5, 2], [5, 4, 2], [5, 4, 3, 2]]
+}

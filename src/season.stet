@@ -29,6 +29,9 @@ pub type Season {
 pub fn Season.new(keepers: Int, seed: Int) -> Season {
   require 1 <= keepers <= max_keepers
 
+  claim result.eggs == egg.lay(keepers) and result.mound == Mound.new()
+  claim result.moves.is_empty() and every signal in result.signals { signal is none }
+
   var rng = random.new(seed)
   sky = weather.deal(edit rng)
   var deck = Deck(rng), hands = List<Hand>()
@@ -204,6 +207,17 @@ pub fn Season.view(self, seat: Size) -> View {
   require seat < @eggs.size
 
   claim result.egg == @eggs[seat] and result.temperature == @mound.layers[@eggs[seat].layer].heat
+  claim result.seat == seat and result.hand == @hands[seat]
+
+  // **The forecast is true,** and covers three days, or as many as are left.
+  claim result.forecast == @sky[@moves.size..min(@moves.size + 3, 24)]
+
+  // Everyone sees the day, the signals and the mound as they are.
+  claim result.day == @moves.size and result.on_duty == @moves.size % @eggs.size
+  claim result.signals == @signals
+  claim result.fills.size == @mound.layers.size and result.egg_layers.size == @eggs.size
+  claim every at in 0..@mound.layers.size { result.fills[at] == @mound.layers[at].fill }
+  claim every i in 0..@eggs.size { result.egg_layers[i] == @eggs[i].layer }
 
   View {
     day: @day(),
@@ -239,7 +253,12 @@ pub data Report { sky: [Weather; season_days], moves: List<Move>, eggs: List<Egg
 
 pub fn Season.report(self) -> Report? {
   claim (result is none) == (@moves.size < season_days)
-  claim if result is some(report) { report.eggs == @eggs }
+  claim if result is some(report) {
+    report.eggs == @eggs
+      and report.sky == @sky
+      and report.moves == @moves
+      and report.mound == @mound
+  }
 
   if not @is_over() { return none }
   Report { sky: @sky, moves: @moves, eggs: @eggs, mound: @mound }

@@ -70,6 +70,20 @@ test "a season has 24 days, shared equally" {
   expect season.play(0, :pass) fails :no_season
 }
 
+test "the forecast has three days, until the season runs out, and comes true" (seed: Int) {
+  var season = Season(2, seed), forecasts = List<List<Weather>>()
+  while not season.is_over() {
+    forecasts.push(season.view(0).forecast)
+    expect season.view(1).forecast == season.view(0).forecast
+    season.all_signal()
+    season.play(season.on_duty(), :pass)
+  }
+
+  report = season.report() else panic("the loop has ended")
+  expect forecasts.map(days => days.size) == List.filled(22, 3) + [2, 1]
+  for day, days in forecasts { expect days == report.sky[day..day + days.size] }
+}
+
 // ## Balance
 // These play whole seasons with only what a keeper can see, to show that skill matters.
 
