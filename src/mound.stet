@@ -29,6 +29,11 @@ pub type Mound { pub readonly layers: List<Layer>, pub readonly books: Books }
 
 // A mound begins with one layer of sand over its core.
 pub fn Mound.new() -> Mound {
+  claim result.layers.size == 6 and result.books == Books { start: 6 * 320 }
+  claim every at, layer in result.layers {
+    layer == Layer { fill: if at == 0 { :dry_leaves } else { :sand }, heat: 320 }
+  }
+
   bed = Layer { fill: :dry_leaves, heat: starting_heat }
   sand = Layer { fill: :sand, heat: starting_heat }
   layers: List<Layer> = [bed, sand, sand, sand, sand, sand]

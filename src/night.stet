@@ -42,6 +42,11 @@ pub fn pass(layers: [Layer], weather: Weather) -> Night {
 // The heat that rises from one layer to the next in a night, or sinks if it's negative. A share of
 // over a half would let a layer overshoot both of its neighbors.
 fn flow(lower: Layer, upper: Layer) -> Int {
+  // Heat does move, from warmer to cooler, or a mound that never changed would keep every rule.
+  spec gap = lower.heat - upper.heat
+  claim result
+    == if lower.fill is :sand and upper.fill is :sand { gap * 2 / 5 } else { gap * 3 / 10 }
+
   percent = if lower.fill is :sand and upper.fill is :sand { 40 } else { 30 }
   (lower.heat - upper.heat) * percent / 100
 }
@@ -78,6 +83,11 @@ fn conducted(layers: [Layer], at: Size) -> Layer {
   claim result.heat <= max(layers[at].heat, max(below, above))
   claim result.heat >= min(layers[at].heat, min(below, above))
 
+  // It trades with each neighbor that it has, and stays what it was made of.
+  spec gained = if at > 0 { flow(layers[at - 1], layers[at]) } else { 0 }
+  spec given = if at + 1 < layers.size { flow(layers[at], layers[at + 1]) } else { 0 }
+  claim result.heat == layers[at].heat + gained - given and result.fill == layers[at].fill
+
   Layer { ..layers[at], heat: layers[at].heat + flow_into(layers, at) - flow_into(layers, at + 1) }
 }
 
@@ -92,6 +102,12 @@ fn rot(layer: Layer) -> Layer {
   // **Dry leaves make no heat,** and nor does sand.
   claim if layer.fill is not :wet_leaves(_) { result == layer }
   claim if layer.fill is :wet_leaves(_) and layer.heat < 500 { result.heat == layer.heat + 20 }
+  claim if layer.heat >= 500 { result.heat == layer.heat }
+
+  // Wet leaves dry out, so one watering can't heat the mound for ever.
+  claim if layer.fill is :wet_leaves(nights) {
+    if nights == 1 { result.fill is :dry_leaves } else { result.fill == :wet_leaves(nights - 1) }
+  }
 
   :wet_leaves(nights) = layer.fill else return layer
   Layer {
@@ -103,6 +119,11 @@ fn rot(layer: Layer) -> Layer {
 // Bare sand follows the weather quickly. Leaves are a blanket, and rain wets them.
 fn expose(top: Layer, weather: Weather) -> Layer {
   claim min(top.heat, weather.heat) <= result.heat <= max(top.heat, weather.heat)
+
+  spec gap = weather.heat - top.heat
+  claim result.heat - top.heat == if top.fill is :sand { gap * 2 / 5 } else { gap / 10 }
+  claim result.fill
+    == if weather is :rain and top.fill is not :sand { :wet_leaves(3) } else { top.fill }
 
   is_sand = top.fill is :sand
   percent = if is_sand { 40 } else { 10 }
@@ -128,4 +149,13 @@ pub proof fn news_rises_slowly(a: [Layer], b: [Layer], sky: Weather, at: Size) {
   require every i in at - 1..a.size { a[i] == b[i] }
 
   claim pass(a, sky).layers[at] == pass(b, sky).layers[at]
+}
+
+// ## A layer's look tells nothing of its heat
+
+// Everyone sees what the layers are made of, so that mustn't depend on how warm any of them is.
+pub proof fn looks_hide_heat(a: [Layer], b: [Layer], sky: Weather, at: Size) {
+  require at < a.size, a.size == b.size, a[at].fill == b[at].fill
+
+  claim pass(a, sky).layers[at].fill == pass(b, sky).layers[at].fill
 }
