@@ -49,7 +49,7 @@ pub fn Mound.add(edit self, layer: Layer) fails Refusal {
       and @books == Books { ..old @books, added: old @books.added + layer.heat }
   }
 
-  claim if fails { identical(self, old self) }
+  claim if fails { fails :too_high and identical(self, old self) }
 
   if @layers.size == max_height { fail Refusal.too_high }
   @layers.push(layer)
@@ -64,7 +64,7 @@ pub fn Mound.dig(edit self) fails Refusal {
         == Books { ..old @books, removed: old @books.removed + (old @layers)[@layers.size].heat }
   }
 
-  claim if fails { identical(self, old self) }
+  claim if fails { fails :nothing_to_dig and identical(self, old self) }
 
   if @layers.size == core_height { fail Refusal.nothing_to_dig }
   top = @layers.remove(@layers.size - 1)
@@ -75,6 +75,9 @@ pub fn Mound.wet(edit self, at: Int) fails Refusal {
   claim succeeds == (0 <= at < old @layers.size and (old @layers)[at].fill is not :sand)
   claim if succeeds { @layers[at].fill == :wet_leaves(nights_wet) }
   claim if fails { identical(self, old self) }
+  claim if fails {
+    if 0 <= at < @layers.size { fails :not_leaves } else { fails :no_such_layer }
+  }
 
   // Water neither brings heat nor takes it.
   claim @layers.size == old @layers.size and @books == old @books

@@ -1,5 +1,7 @@
 // The rules of play. Each day every keeper signals, the one on duty makes a move, and a night
 // passes. Keepers are numbered by seat, from the shallowest egg down.
+part secrets
+
 import random
 import ./cards { Deck, Hand, Move, Signal, card_for }
 import ./egg { Egg, EggLayer }
@@ -50,6 +52,8 @@ pub fn Season.on_duty(self) -> Size { @day() % @eggs.size }
 
 // The seats that haven't signaled today.
 pub fn Season.yet_to_signal(self) -> List<Size> {
+  claim result == range_list(0, @signals.size).filter(seat => @signals[seat] is none)
+
   var seats = List<Size>()
   for seat, signal in @signals {
     if signal is none { seats.push(seat) }
@@ -92,6 +96,19 @@ spec fn Season.allows(self, seat: Size, move: Move) -> Bool {
     }
 }
 
+// Why a move that isn't allowed is refused.
+spec fn Season.objection(self, seat: Size, move: Move) -> Refusal {
+  if @moves.size == season_days { return :no_season }
+  if seat != @moves.size % @eggs.size { return :not_your_turn }
+  if @signals.has(none) { return :signals_first }
+  if card_for(move) is some(card) and not @hands[seat].has(card) { return :no_such_card }
+  match move {
+    :water(at) => if 0 <= at < @mound.layers.size { :not_leaves } else { :no_such_layer }
+    :dig => :nothing_to_dig
+    else => :too_high
+  }
+}
+
 // The layers once a move has been made, before the night.
 spec fn tended(layers: [Layer], move: Move, today: Weather) -> [Layer] {
   match move {
@@ -122,6 +139,7 @@ spec fn is_redrawn(hand: Hand, deck: Deck, move: Move, new_hand: Hand, new_deck:
 pub fn Season.play(edit self, seat: Size, move: Move) fails Refusal {
   // **Fair turns.**
   claim succeeds == (old self).allows(seat, move)
+  claim if fails refusal { refusal == (old self).objection(seat, move) }
   claim if fails { identical(self, old self) }
   claim if succeeds {
     @moves == old @moves + [move] and every signal in @signals { signal is none }
@@ -231,21 +249,6 @@ pub fn Season.view(self, seat: Size) -> View {
     egg: @eggs[seat],
     temperature: @eggs[seat].feel(@mound),
   }
-}
-
-// **Privacy.** Two seasons look the same to a keeper however they differ in the heat of the other
-// layers, the other eggs' pasts, the other hands, the deck, and the weather beyond three days.
-pub proof fn secrets_are_kept(a: Season, b: Season, seat: Size) {
-  require seat < a.eggs.size, a.eggs.size == b.eggs.size
-  require a.moves == b.moves, a.signals == b.signals
-  require every day in 0..min(a.moves.size + 3, season_days) { a.sky[day] == b.sky[day] }
-  require a.mound.layers.size == b.mound.layers.size
-  require every i in 0..a.mound.layers.size { a.mound.layers[i].fill == b.mound.layers[i].fill }
-  require every i in 0..a.eggs.size { a.eggs[i].layer == b.eggs[i].layer }
-  require a.hands[seat] == b.hands[seat], a.eggs[seat] == b.eggs[seat]
-  require a.mound.layers[a.eggs[seat].layer].heat == b.mound.layers[a.eggs[seat].layer].heat
-
-  claim a.view(seat) == b.view(seat)
 }
 
 // What everyone learns at the end.
