@@ -106,7 +106,7 @@ pub fn Game.start(edit self, client: ClientId, seed: Int) fails Refusal {
 pub fn Game.look(edit self, client: ClientId) {
   seat = @seat_of(client)
   if @season is none { return @tell(seat, "{@roll_call()}\n{start_prompt}") }
-  @tell(seat, screen.morning(@view(seat), @names()))
+  @show(seat, :morning)
 }
 
 pub fn Game.signal(edit self, client: ClientId, word: Signal) fails Refusal {
@@ -128,7 +128,7 @@ fn Game.begin_day(edit self) {
     current.signal(0, :silent) catch _ { panic("a day begins with no signals") }
   }
 
-  for seat in 0..@seats.size { @tell(seat, screen.morning(@view(seat), @names())) }
+  for seat in 0..@seats.size { @show(seat, :morning) }
 }
 
 fn Game.record_signal(edit self, seat: Size, word: Signal) fails Refusal {
@@ -139,10 +139,7 @@ fn Game.record_signal(edit self, seat: Size, word: Signal) fails Refusal {
   }
 
   @waiting_since = none
-  for each_seat in 0..@seats.size {
-    view = @view(each_seat)
-    @tell(each_seat, "{screen.signals(view, @names())}\n{screen.prompt(view, @names())}")
-  }
+  for each_seat in 0..@seats.size { @show(each_seat, :signals) }
 }
 
 fn Game.record_move(edit self, seat: Size, move: Move) fails Refusal {
@@ -217,8 +214,18 @@ pub fn Game.time_out(edit self) {
 
 const start_prompt = "> Type start once everyone is here."
 
-fn Game.view(self, seat: Size) -> season.View {
-  (@season else panic("a season is under way")).view(seat)
+// This is the only code that may take a view, as main.stet claims.
+fn Game.show(edit self, seat: Size, page: screen.Page) {
+  // **A keeper's view goes to that keeper,** and nowhere else.
+  claim identical(self, Game { ..old self, letters: @letters })
+  claim if @season is some(current) and @seats[seat].presence is :here(client) {
+    @letters == old @letters + [letter(client, screen.draw(page, current.view(seat), @names()))]
+  } else {
+    @letters == old @letters
+  }
+
+  current = @season else panic("a season is under way")
+  @tell(seat, screen.draw(page, current.view(seat), @names()))
 }
 
 fn Game.names(self) -> List<Text> { @seats.map(seat => "{seat.name}") }
@@ -227,7 +234,13 @@ fn Game.roll_call(self) -> Text { "At {@name}: {@names().join(", ")}." }
 
 fn Game.tell(edit self, seat: Size, text: Str) {
   :here(client) = @seats[seat].presence else return
-  @letters.push(Letter { to: client, text: "{text}\n" })
+  @letters.push(letter(client, text))
+}
+
+fn letter(to: ClientId, text: Str) -> Letter {
+  claim result.to == to
+
+  Letter { to, text: "{text}\n" }
 }
 
 fn Game.tell_everyone(edit self, text: Str) {

@@ -20,6 +20,10 @@ fn four_keepers(seed: Int) -> Game {
   game
 }
 
+fn Game.view(self, seat: Size) -> season.View {
+  (@season else panic("a season is under way")).view(seat)
+}
+
 fn Game.has(self, who: Who) -> Bool { @seats.any(seat => seat.presence == :here(ClientId(who))) }
 
 // Does what the server would, for a client that could have sent this.

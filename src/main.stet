@@ -3,8 +3,13 @@ import cli
 import net
 import tasks
 import server/listener
+import ./game
+import ./season
 import ./state { Shared }
 import ./talk
+
+// **Privacy.** A view is only ever taken to be sent to its own keeper.
+claim never uses season.Season.view except [game.Game.show]
 
 type Patience = Duration where it >= 1s
 

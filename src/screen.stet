@@ -9,7 +9,17 @@ import ./weather { Weather, season_days }
 
 const recent_days = 4
 
-pub fn morning(view: View, names: [Text]) -> Text {
+// `signals` follows the last signal of the day.
+pub type Page = morning | signals
+
+pub fn draw(page: Page, view: View, names: [Text]) -> Text {
+  match page {
+    :morning => morning(view, names)
+    :signals => "{signals(view, names)}\n{prompt(view, names)}"
+  }
+}
+
+fn morning(view: View, names: [Text]) -> Text {
   var lines: List<Text> = [
     "",
     "=== Day {view.day + 1} of {season_days}, {weather.spell_on(view.day)} ===",
@@ -103,7 +113,7 @@ pub fn word(name: Str, signal: Signal) -> Text {
   if signal is :silent { "{name} is silent." } else { "{name} signals {signal}." }
 }
 
-pub fn signals(view: View, names: [Text]) -> Text {
+fn signals(view: View, names: [Text]) -> Text {
   var words = List<Text>()
   for seat, signal in view.signals {
     if signal is some(said) { words.push("{names[seat]} {said}") }
@@ -113,7 +123,7 @@ pub fn signals(view: View, names: [Text]) -> Text {
 }
 
 // What the keeper is to do next, or who is being waited for.
-pub fn prompt(view: View, names: [Text]) -> Text {
+fn prompt(view: View, names: [Text]) -> Text {
   is_on_duty = view.on_duty == view.seat
   if view.signals[view.seat] is none {
     duty = if is_on_duty { "You tend" } else { "{names[view.on_duty]} tends" }
