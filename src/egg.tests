@@ -25,3 +25,7 @@ test "each size of table has its own depths, shallowest first" {
   depths = List.filled_by(4, i => lay(i + 1).map(egg => egg.layer + 1))
   expect depths == [[4], [5, 2], [5, 4, 2], [5, 4, 3, 2]]
 }
+
+pub fn with_history(layer: EggLayer, history: [Heat]) -> Egg {
+  Egg { layer, history, growth: history.count(heat => 320 <= heat <= 360) }
+}

@@ -1,3 +1,4 @@
+import random { Rng }
 import ./heat { degrees }
 
 type Who = Int where 0 <= it < 4
@@ -93,4 +94,13 @@ test "a keeper who comes back to a deserted mound isn't left waiting for the oth
 
 test "the layer's number in a watering isn't taken for a reading" {
   four_keepers(1).expect_private(Letter { to: ClientId(1), text: screen.deed("k0", :water(0)) })
+}
+
+// The day of the season that's under way.
+pub fn day_of(game: Game) -> Size? { game.season.map(current => current.day()) }
+
+// Changes all that this client isn't to know.
+pub fn scramble(edit game: Game, edit rng: Rng, client: ClientId, ahead: season.Ahead) {
+  seat = game.seat_of(client)
+  if edit game.season is some(current) { season.scramble(edit current, edit rng, seat, ahead) }
 }

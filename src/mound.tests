@@ -1,3 +1,5 @@
+import random { Rng }
+
 test "layers go on and come off at the top, and take their heat with them" {
   var mound = Mound.new()
   mound.add(Layer { fill: :dry_leaves, heat: 400 })
@@ -23,4 +25,14 @@ test "a night's gains and losses go in the books" {
   mound.pass_night(:cloud)
   expect mound.layers.map(layer => layer.heat) == [340, 320, 320, 320, 320, 280]
   expect mound.books == Books { start: 1920, rot: 20, weather: -40 }
+}
+
+// Gives each layer any heat at all, unless it's within `reach` layers of the one that's kept.
+pub fn scramble(edit mound: Mound, edit rng: Rng, kept: Int, reach: Int) {
+  for at in 0..mound.layers.size {
+    if (at - kept).abs() <= reach { continue }
+    heat = rng.below(521)
+    mound.books.weather += heat - mound.layers[at].heat
+    mound.layers[at].heat = heat
+  }
 }

@@ -1,3 +1,5 @@
+import random { Rng }
+
 fn Season.all_signal(edit self) {
   for seat in @yet_to_signal() { @signal(seat, :fine) }
 }
@@ -82,6 +84,29 @@ test "the forecast has three days, until the season runs out, and comes true" (s
   report = season.report() else panic("the loop has ended")
   expect forecasts.map(days => days.size) == List.filled(22, 3) + [2, 1]
   for day, days in forecasts { expect days == report.sky[day..day + days.size] }
+}
+
+// ## Privacy
+
+// What's about to happen, which may fairly show a keeper something new.
+pub data Ahead { move: Bool, night: Bool }
+
+// Changes all that the keeper in this seat isn't to know, even after what's ahead.
+pub fn scramble(edit season: Season, edit rng: Rng, seat: Size, ahead: Ahead) {
+  reach = if ahead.night { 1 } else { 0 }
+  mound.scramble(edit season.mound, edit rng, season.eggs[seat].layer, reach)
+  for day in min(season.day() + 3 + reach, 24)..24 { season.sky[day] = Weather.all[rng.below(5)] }
+
+  on_duty = season.on_duty()
+  var deck = Deck(random.new(rng.below(1_000_000)))
+  for other in 0..season.eggs.size {
+    if other == seat { continue }
+    history = List.filled_by(season.day(), _ => Heat(280 + rng.below(120)))
+    season.eggs[other] = egg.with_history(season.eggs[other].layer, history)
+    if not (ahead.move and other == on_duty) { season.hands[other] = deck.draw_hand() }
+  }
+
+  if not (ahead.night and seat == on_duty) { season.deck = deck }
 }
 
 // ## Balance

@@ -1,4 +1,7 @@
+import random { Rng }
 import tasks
+import ./cards { Move, Signal }
+import ./season
 
 // Connects a client, who joins a mound and starts a season alone.
 fn State.play_alone(edit self, edit tx: Tx, mound: Name) -> ClientId {
@@ -30,4 +33,150 @@ test "a client that doesn't read is dismissed before its outbox grows large" {
   outbox = state.take_outbox(client)
   expect outbox.is_last and outbox.text.ends_with("You fell too far behind. Goodbye.\n")
   expect outbox.text.size < max_outbox_size + 100
+}
+
+// ## A crowd
+// Six clients act at random at two mounds, for long enough to play whole seasons.
+
+const patience = 3m
+
+type Event = says(ClientId, Command) | drops(ClientId) | minute_passes
+
+// Does what the server would. The caller moves the clock, and is told of a refusal.
+fn State.undergo(edit self, event: Event) -> Refusal? {
+  var tx = Tx.for_test()
+  match event {
+    :says(client, command) => {
+      var draft = copy self
+      draft.run(edit tx, client, command) catch refusal { return refusal }
+      self = draft
+    }
+    :drops(client) => @disconnect(edit tx, client)
+    :minute_passes => for mound in @games.keys() {
+      @time_out(edit tx, mound, Clock.monotonic(), patience)
+    }
+  }
+
+  none
+}
+
+type Crowd {
+  rng: Rng,
+  mishaps: Int,  // How many of a thousand events are someone leaving or being cut off.
+  clients: List<ClientId>,
+  returns: List<Command> = [],  // Each way of coming back that anyone has been told.
+  minutes_idle: Size = 0,
+}
+
+fn Crowd.new(edit state: State, seed: Int, mishaps: Int) -> Crowd {
+  var clients = List<ClientId>()
+  for _ in 0..6 { clients.push(state.connect()) }
+
+  Crowd { rng: random.new(seed), mishaps, clients }
+}
+
+fn pick<T: Copy>(edit rng: Rng, choices: [T]) -> T { choices[rng.below(choices.size)] }
+
+fn Crowd.next_event(edit self, state: State) -> Event {
+  if @rng.below(100) == 0 {
+    @minutes_idle = pick(edit @rng, [1, 1, 1, 2, 2, 3, 4, 9, 10])
+  }
+
+  if @minutes_idle > 0 {
+    @minutes_idle -= 1
+    _ = tasks.sleep(1m)
+    return :minute_passes
+  }
+
+  client = pick(edit @rng, @clients)
+  if @rng.below(1000) < @mishaps {
+    drop = Event.drops(client)
+    return pick(edit @rng, [drop, drop, :says(client, :leave), :says(client, :quit)])
+  }
+
+  // Now and then, a client says what's only meant for one who has a seat, or who has none.
+  is_confused = @rng.below(50) == 0
+  :says(
+    client,
+    if state.is_seated(client) != is_confused { :at_mound(@action()) } else { @entry() },
+  )
+}
+
+fn Crowd.entry(edit self) -> Command {
+  if not @returns.is_empty() and @rng.below(20) == 0 {
+    return pick(edit @rng, @returns.last_items(8))
+  }
+
+  :join("k{@rng.below(5)}", if @rng.below(20) == 0 { "ridge" } else { "gully" })
+}
+
+fn Crowd.action(edit self) -> Action {
+  match @rng.below(20) {
+    0 => :start
+    1 => :look
+    2..=9 => :signal(pick(edit @rng, Signal.all.filter(word => word is not :silent)))
+    else =>
+      :play(pick(edit @rng, [Move.sand, :leaves, :dig, :water(0), :water(@rng.below(9)), :pass]))
+  }
+}
+
+// Returns what each client is sent after an event. A new connection replaces each one that ends.
+fn Crowd.listen(edit self, edit state: State, event: Event) -> Map<ClientId, Outbox> {
+  var sent = Map<ClientId, Outbox>()
+  for at in 0..@clients.size {
+    client = @clients[at]
+    if event == :drops(client) {
+      @clients[at] = state.connect()
+      continue
+    }
+
+    outbox = state.take_outbox(client)
+    if outbox.text == "" { continue }
+    for line in outbox.text.lines() {
+      if line.starts_with("  return ") { @returns.push(protocol.parse(line)) }
+    }
+
+    if outbox.is_last {
+      _ = state.undergo(:drops(client))
+      @clients[at] = state.connect()
+    }
+
+    sent[client] = outbox
+  }
+
+  sent
+}
+
+// ## Privacy
+
+fn State.day_at(self, mound: Name) -> Size? { game.day_of(try @games.get(mound)) }
+
+// Each event also happens in a second world, in which all that's hidden from one keeper is
+// different. So this catches a leak in any words, and one by a refusal or by a silence.
+test "nothing that a keeper is sent depends on what's hidden from them" (seed: Int) {
+  var state = State {}
+  var crowd = Crowd(edit state, seed, mishaps: 5), compared = 0
+  for _ in 0..3000 {
+    event = crowd.next_event(state)
+    keeper = pick(edit crowd.rng, crowd.clients)
+    var other_world = copy state
+    refusal = state.undergo(event)
+
+    // The end of a season tells everything.
+    if other_world.clients.at(keeper).mound is some(mound)
+        and other_world.day_at(mound) is some(day)
+        and state.day_at(mound) is some(next_day)
+        and state.is_seated(keeper) {
+      ahead = season.Ahead { move: event is :says(_, :at_mound(:play(_))), night: next_day > day }
+      game.scramble(edit other_world.games.at_to_edit(mound), edit crowd.rng, keeper, ahead)
+      other_refusal = other_world.undergo(event)
+      expect other_world.clients.at(keeper).outbox == state.clients.at(keeper).outbox
+      if event is :says(sender, _) and sender == keeper { expect other_refusal == refusal }
+      compared += 1
+    }
+
+    _ = crowd.listen(edit state, event)
+  }
+
+  expect compared > 0
 }
