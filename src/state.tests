@@ -1,6 +1,7 @@
 import random { Rng }
 import tasks
 import ./cards { Move, Signal }
+import ./model { Luck, Model }
 import ./season
 
 // Connects a client, who joins a mound and starts a season alone.
@@ -145,6 +146,57 @@ fn Crowd.listen(edit self, edit state: State, event: Event) -> Map<ClientId, Out
   }
 
   sent
+}
+
+// ## A plain version
+
+// Notes what the server draws, so that the plain version can have the same luck. A seed or a key
+// that's short enough to guess doesn't count.
+shared type Dice { rng: Rng, luck: Luck = Luck {} }
+
+Dice is Random {
+  fn below(edit self, n: Int) -> Int {
+    number = @rng.below(n)
+    if n >= 1 << 62 { @luck.seed = number }
+    number
+  }
+
+  fn bytes(edit self, n: Int) -> List<u8> {
+    bytes = List.filled_by(n, _ => u8(@rng.below(256)))
+    if n >= 16 { @luck.key = codec.hex(bytes) }
+    bytes
+  }
+}
+
+fn Dice.take_luck(edit self) -> Luck { replace(edit @luck, Luck {}) }
+
+fn follow(edit plain: Model, event: Event, luck: Luck) -> Refusal? {
+  match event {
+    :says(client, command) => plain.run(client, command, luck) catch Refusal(refusal) {
+      return refusal
+    }
+    :drops(client) => plain.drop(client)
+    :minute_passes => plain.pass_minute()
+  }
+
+  none
+}
+
+test "every client is sent exactly what a plain version of the server would send" (seed: Int)
+    with Random = Dice { rng: random.new(seed) } {
+  var state = State {}, plain = Model(patience_minutes: 3)
+  var crowd = Crowd(edit state, seed, mishaps: each(3, 40))
+  for _ in 0..2000 {
+    event = crowd.next_event(state)
+    refusal = state.undergo(event)
+    expect refusal == follow(edit plain, event, Random.take_luck())
+
+    sent = crowd.listen(edit state, event)
+    expect Map.of_pairs(sent.map((client, outbox) => (client, (outbox.text, outbox.is_last))))
+      == plain.take_sent()
+    expect state.games.keys().map(mound => "{mound}").sorted() == plain.mounds()
+    expect state.clients.size() == crowd.clients.size
+  }
 }
 
 // ## Privacy

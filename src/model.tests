@@ -1,0 +1,268 @@
+// A plain version of the server's seats, turns and clock, written from NOTES.md, for state.tests to
+// compare it with. It shares the season and the wording of its pages, which have their own checks,
+// but nothing of game.stet or state.stet.
+import ./cards { Move, Signal }
+import ./chart
+import ./game { ClientId }
+import ./help
+import ./protocol { Action, Command }
+import ./refusal { Refusal }
+import ./screen
+import ./season { Season }
+
+// The random values that the server drew for a command.
+pub data Luck { seed: Int? = none, key: Text? = none }
+
+type Keeper { name: Text, key: Text, client: ClientId?, has_left: Bool = false }
+
+type Room {
+  name: Text,
+  keepers: List<Keeper> = [],
+  season: Season? = none,
+  minutes_waited: Int = 0,
+  minutes_deserted: Int = 0,
+  said: List<(ClientId, Text)> = [],
+}
+
+pub type Model {
+  patience_minutes: Int,
+  rooms: List<Room> = [],
+  sent: Map<ClientId, Text> = Map(),
+  dismissed: List<ClientId> = [],
+}
+
+pub fn Model.new(patience_minutes: Int) -> Model { Model { patience_minutes } }
+
+// What each client has been sent since the last call, and whether it was then disconnected.
+pub fn Model.take_sent(edit self) -> Map<ClientId, (Text, Bool)> {
+  var all = Map<ClientId, (Text, Bool)>()
+  for client, text in @sent { all[client] = (text, @dismissed.has(client)) }
+
+  @sent = Map()
+  all
+}
+
+pub fn Model.mounds(self) -> List<Text> { @rooms.map(room => room.name).sorted() }
+
+// ## Events
+
+pub fn Model.run(edit self, client: ClientId, command: Command, luck: Luck) fails Refusal {
+  place = @place_of(client)
+  if command is :join(_, _) | :come_back(_, _) and place is not none { fail Refusal.already_seated }
+  match command {
+    :join(name, mound) => {
+      if not @rooms.any(room => room.name == mound) { @rooms.push(Room { name: mound }) }
+      edit room = @rooms.first_where(each_room => each_room.name == mound) else panic("it's there")
+      room.join(client, name, luck)
+    }
+    :come_back(mound, key) => {
+      edit room =
+        @rooms.first_where(each_room => each_room.name == mound) else fail Refusal.wrong_key
+      if room.come_back(client, key) is some(ousted) {
+        @send(ousted, "Your seat was taken up on another connection. Goodbye.\n")
+        @dismissed.push(ousted)
+      }
+    }
+    :leave => {
+      (at, seat) = place else fail Refusal.not_seated
+      @rooms[at].lose(seat, for_good: true)
+      @send(client, "You leave the mound.\n")
+    }
+    :quit => {
+      if place is some((at, seat)) { @rooms[at].lose(seat, for_good: true) }
+      @send(client, "Goodbye.\n")
+      @dismissed.push(client)
+    }
+    :help => @send(client, help.commands)
+    :rules => @send(client, help.rules())
+    :at_mound(action) => {
+      (at, seat) = place else fail Refusal.not_seated
+      @rooms[at].act(seat, action, luck)
+    }
+  }
+
+  @catch_up()
+}
+
+pub fn Model.drop(edit self, client: ClientId) {
+  if @place_of(client) is some((at, seat)) { @rooms[at].lose(seat, for_good: false) }
+  @catch_up()
+}
+
+pub fn Model.pass_minute(edit self) {
+  for edit room in @rooms {
+    room.minutes_waited += 1
+    room.minutes_deserted += 1
+    if room.is_someone_kept_waiting() and room.minutes_waited >= @patience_minutes {
+      room.say("Time is up.")
+      room.stop_waiting()
+    }
+  }
+
+  @catch_up()
+}
+
+fn Model.place_of(self, client: ClientId) -> (Size, Size)? {
+  for at, room in @rooms {
+    if room.keepers.find_where(keeper => keeper.client == client) is some(seat) {
+      return (at, seat)
+    }
+  }
+
+  none
+}
+
+fn Model.send(edit self, client: ClientId, text: Str) { @sent.get_or_insert(client, "").add(text) }
+
+fn Model.catch_up(edit self) {
+  for at in 0..@rooms.size {
+    @rooms[at].catch_up()
+    for (client, text) in replace(edit @rooms[at].said, []) { @send(client, "{text}\n") }
+  }
+
+  @rooms.retain(
+    room => room.minutes_deserted < 10 and room.keepers.any(keeper => not keeper.has_left)
+  )
+}
+
+// ## One mound
+
+fn Room.join(edit self, client: ClientId, name: Str, luck: Luck) fails Refusal {
+  if @season is not none { fail Refusal.under_way }
+  if @names().has(name) { fail Refusal.name_taken }
+  if @keepers.size == 4 { fail Refusal.mound_full }
+  @keepers.push(Keeper { name, key: luck.key else panic("no key was drawn"), client })
+  @say("{name} joins. {@roll()}\n> Type start once everyone is here.")
+}
+
+fn Room.come_back(edit self, client: ClientId, key: Str) -> ClientId? fails Refusal {
+  seat = @keepers.find_where(keeper => keeper.key == key and not keeper.has_left)
+    else fail Refusal.wrong_key
+  ousted = replace(edit @keepers[seat].client, client)
+  @say("{@keepers[seat].name} is back.")
+  @show(seat, :morning)
+  ousted
+}
+
+fn Room.lose(edit self, seat: Size, for_good: Bool) {
+  name = @keepers[seat].name
+  if @season is none {
+    _ = @keepers.remove(seat)
+    return @say("{name} leaves. {@roll()}")
+  }
+
+  @keepers[seat].client = none
+  @keepers[seat].has_left = for_good
+  @say(
+    if for_good {
+      "{name} leaves, and the season goes on."
+    } else {
+      "{name} was cut off, and may come back. The season goes on."
+    }
+  )
+}
+
+fn Room.act(edit self, seat: Size, action: Action, luck: Luck) fails Refusal {
+  match action {
+    :start => {
+      if @season is not none { fail Refusal.under_way }
+      @season = Season(@keepers.size, luck.seed else panic("no seed was drawn"))
+      @say("{@keepers[seat].name} starts the season.")
+      for each_seat, keeper in copy @keepers {
+        @whisper(
+          each_seat,
+          "If you're cut off, connect again and type:\n  return {@name} {keeper.key}",
+        )
+      }
+
+      @dawn()
+    }
+    :look => @show(seat, :morning)
+    :signal(word) => {
+      if @season is not none and @keepers.size == 1 { fail Refusal.alone }
+      @signal(seat, word)
+    }
+    :play(move) => @play(seat, move)
+  }
+}
+
+fn Room.dawn(edit self) fails Refusal {
+  if @keepers.size == 1 and edit @season is some(current) { current.signal(0, :silent) }
+  for seat in 0..@keepers.size { @show(seat, :morning) }
+}
+
+fn Room.signal(edit self, seat: Size, word: Signal) fails Refusal {
+  edit current = @season else fail Refusal.no_season
+  current.signal(seat, word)
+  name = @keepers[seat].name
+  if current.view(0).signals.has(none) {
+    return @say(if word is :silent { "{name} is silent." } else { "{name} signals {word}." })
+  }
+
+  @minutes_waited = 0
+  for each_seat in 0..@keepers.size { @show(each_seat, :signals) }
+}
+
+fn Room.play(edit self, seat: Size, move: Move) fails Refusal {
+  edit current = @season else fail Refusal.no_season
+  current.play(seat, move)
+  outcome = current.report()
+  @minutes_waited = 0
+  @say(screen.deed(@keepers[seat].name, move))
+  report = outcome else return @dawn()
+  @say(chart.ending(report, @names()))
+  @season = none
+  @keepers.retain(keeper => keeper.client is not none)
+  @say("\n{@roll()}\n> Type start for another season.")
+}
+
+// ## Waiting
+
+fn Room.owes(self, seat: Size) -> Bool {
+  view = (@season else return false).view(seat)
+  if view.signals.has(none) { view.signals[seat] is none } else { view.on_duty == seat }
+}
+
+fn Room.present(self) -> List<Size> {
+  List
+    .filled_by(@keepers.size, seat => Size(seat))
+    .filter(seat => @keepers[seat].client is not none)
+}
+
+fn Room.is_someone_kept_waiting(self) -> Bool {
+  @season is not none and @present().any(seat => not @owes(seat))
+}
+
+fn Room.stop_waiting(edit self) {
+  view = (@season else panic("there's a season")).view(0)
+  if not view.signals.has(none) { return @play(view.on_duty, :pass) }
+  for seat, signal in view.signals {
+    if signal is none { @signal(seat, :silent) }
+  }
+}
+
+fn Room.catch_up(edit self) {
+  while @is_someone_kept_waiting() and not @present().any(seat => @owes(seat)) { @stop_waiting() }
+
+  if not @is_someone_kept_waiting() { @minutes_waited = 0 }
+  if not @present().is_empty() { @minutes_deserted = 0 }
+}
+
+// ## Telling
+
+fn Room.names(self) -> List<Text> { @keepers.map(keeper => keeper.name) }
+
+fn Room.roll(self) -> Text { "At {@name}: {@names().join(", ")}." }
+
+fn Room.show(edit self, seat: Size, page: screen.Page) {
+  current = @season else return @whisper(seat, "{@roll()}\n> Type start once everyone is here.")
+  @whisper(seat, screen.draw(page, current.view(seat), @names()))
+}
+
+fn Room.whisper(edit self, seat: Size, text: Str) {
+  if @keepers[seat].client is some(client) { @said.push((client, text)) }
+}
+
+fn Room.say(edit self, text: Str) {
+  for seat in 0..@keepers.size { @whisper(seat, text) }
+}
