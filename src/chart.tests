@@ -1,3 +1,4 @@
+import random
 import ./season { Season }
 
 // An egg in layer 2, after some sunny days over a bed that was watered each time it dried.
@@ -48,6 +49,74 @@ test "the accounts show each gain and loss" {
   pile.add(mound.Layer { fill: :sand, heat: 160 })
   expect accounts(pile).ends_with(
     "1920 at first + 20 rot\n- 40 weather + 160 in layers added - 280 dug off = 1780 now."
+  )
+}
+
+test "a gain from the weather is added in the accounts" {
+  var pile = Mound.new()
+  pile.pass_night(:sun)
+  expect accounts(pile).ends_with("\n+ 32 weather + 0 in layers added - 0 dug off = 1952 now.")
+}
+
+test "the diary has each day's weather and move in that day's column" {
+  var sky = [Weather.sun; season_days]
+  for day, each_sky in [Weather.frost, :rain, :cloud, :sun, :scorcher] { sky[day] = each_sky }
+
+  first_moves: List<Move> = [:sand, :leaves, :dig, :pass, :water(0), :water(7)]
+  moves = first_moves + List<Move>.filled(17, :pass) + [Move.dig]
+  expect diary(Report { sky, moves, eggs: [], mound: Mound.new() }) == """
+     sky | fr ra cl su SC su su su su su su su su su su su su su su su su su su su
+    move | +s +l  -    w1 w8                                                     -
+     day |  1  2  3  4  5  6  7  8  9 10 11 12 13 14 15 16 17 18 19 20 21 22 23 24
+    fr frost, ra rain, cl cloud, su sun, SC scorcher
+    +s sand, +l leaves, - dig, w1 water layer 1
+    """
+}
+
+// ## Reading an ending as a player would
+
+// The 24 cells of a row.
+pub fn cells_of(line: Str) -> List<Text> {
+  padded = line.pad_end(78)
+  List.filled_by(24, day => "{padded[6 + 3 * day..9 + 3 * day].trim()}")
+}
+
+// Finds the keeper's name in an ending, and checks all that's said of their egg.
+pub fn expect_egg_shown(text: Str, name: Str, layer_number: Int, history: [Heat]) {
+  title = "{name}'s egg, in layer {layer_number} (O grew, x didn't)\n"
+  chart = text.cut_text("\n\n{title}").1 else panic("there's no chart for {name}")
+  rows = chart.cut_text("\n day |").0.lines()
+  for day, heat in history {
+    marked = rows.filter(line => cells_of(line)[day] is "O" | "x")
+    expect marked.size == 1
+    expect cells_of(marked[0])[day] == if 320 <= heat <= 360 { "O" } else { "x" }
+
+    degree = marked[0][..2].trim().to_int() else panic("a row has no label")
+    expect degree
+      == if 315 <= heat < 320 { 31 } else if 360 < heat < 365 { 37 } else { (heat + 5) / 10 }
+  }
+}
+
+test "each keeper's name is on their own egg's chart and hatchling" (seed: Int) {
+  names = List<Text>.filled_by(each(1..=4), seat => "k{seat}")
+  var rng = random.new(seed), eggs = List<Egg>()
+  for laid in egg.lay(names.size) {
+    (low, spread) = [(0, 521), (310, 60), (315, 55)][rng.below(3)]
+    eggs.push(egg.with_history(laid.layer, List.filled_by(24, _ => Heat(low + rng.below(spread)))))
+  }
+
+  moves = List<Move>.filled(24, :pass)
+  report = Report { sky: weather.deal(edit rng), moves, eggs, mound: Mound.new() }
+  text = ending(report, names)
+  for seat, each_egg in eggs {
+    expect_egg_shown(text, names[seat], each_egg.layer + 1, each_egg.history)
+    picture = if each_egg.growth >= 16 { "(o>" } else { "(_)" }
+    expect text.contains("{picture}  {names[seat]}'s egg grew on {each_egg.growth} day")
+  }
+
+  expect text.contains("\n\n{diary(report)}\n\n{accounts(report.mound)}\n\n")
+  expect text.ends_with(
+    "\nHatched: {eggs.count(each_egg => each_egg.growth >= 16)} of {eggs.size}."
   )
 }
 
