@@ -1,6 +1,8 @@
 // These tests run the real main on a simulated network and clock.
 import tasks
 import server/scenarios { checkpoint, close, send_sigterm, wait, write_bytes }
+import ./chart
+import ./heat { Heat }
 
 fn with_server(scenario: fn()) {
   scenarios.run(main, settings: ["--listen", "127.0.0.1:8090"], scenario)
@@ -139,6 +141,96 @@ test "a mound's name is free once its last keeper leaves" with scenarios {
     _ = start_with(["ann"])
     _ = send("ann", "leave")
     expect join("ann").starts_with("ann joins. At gully: ann.")
+  })
+}
+
+// ## A whole season
+// These know only what the players are sent.
+
+// The rest of the first line that has `start` in it.
+fn after(text: Str, start: Str) -> Text {
+  (text.cut_text(start).1 else panic("nothing says {start}")).cut('\n').0
+}
+
+fn hand_in(morning: Str) -> List<Text> {
+  after(morning, "Your hand: ").trim_suffix(".").split_text(", ").map(card => "{card}")
+}
+
+fn reading_in(morning: Str) -> Heat {
+  after(morning, "Your egg: ").cut(' ').0.replace(".", "").to_int() else panic("no reading")
+}
+
+// The forecast, in the marks that the ending uses.
+fn forecast_in(morning: Str) -> List<Text> {
+  days = "Today: {after(morning, "Today: ")}".split_text("  ").map(day => after(day, ": "))
+  days.map(day => if day.starts_with("scorcher") { "SC" } else { "{day[..2]}" })
+}
+
+fn mark_for(typed: Str) -> Text {
+  match typed {
+    "sand" => "+s"
+    "leaves" => "+l"
+    "dig" => "-"
+    "pass" => ""
+    else => typed.replace("water ", "w")
+  }
+}
+
+test "the ending agrees with what each keeper saw and did, day by day" with scenarios {
+  with_server(() => {
+    (names, layers): (List<Str>, List<Int>) = (["ann", "bo", "cy"], [5, 4, 2])
+    var mornings = start_with(names), felt = List.filled(3, List<Heat>())
+    var forecasts = List<List<Text>>(), marks = List<Text>()
+    for day in 0..24 {
+      forecasts.push(forecast_in(mornings[0]))
+      expect mornings.all(morning => forecast_in(morning) == forecasts[day])
+      for seat in 0..3 { felt[seat].push(reading_in(mornings[seat])) }
+
+      on_duty = day % 3
+      for seat in 1..3 { _ = send(names[(on_duty + seat) % 3], "fine") }
+      offered = after(send(names[on_duty], "fine"), "> Your move: ").split_text(", ").list()
+      typed = offered[day % offered.size]
+      marks.push(mark_for(typed))
+      reply = send(names[on_duty], typed)
+      next = List.filled_by(3, seat => if seat == on_duty { reply } else { receive(names[seat]) })
+      if day < 23 {
+        for seat in 0..3 {
+          (before, now) = (hand_in(mornings[seat]), hand_in(next[seat]))
+          if seat != on_duty {
+            expect now == before
+          } else if before.find(typed.cut(' ').0) is some(slot) {
+            expect now[..slot] == before[..slot] and now[slot + 1..] == before[slot + 1..]
+          }
+        }
+      }
+
+      mornings = next
+    }
+
+    ending = mornings[0].cut_text("=== The season is over ===").1 else panic("it hasn't ended")
+    expect mornings.all(text => text.ends_with(ending))
+    expect chart.cells_of("move |{after(ending, "move |")}") == marks
+    sky = chart.cells_of(" sky |{after(ending, " sky |")}")
+    for day, forecast in forecasts { expect forecast == sky[day..min(day + 3, 24)] }
+
+    // A morning shows how the day before ended.
+    for seat in 0..3 {
+      chart.expect_egg_shown(ending, names[seat], layers[seat], felt[seat][1..])
+    }
+  })
+}
+
+test "a refused move changes nothing, and nobody else hears of it" with scenarios {
+  with_server(() => {
+    _ = start_with(["ann", "bo"])
+    for name in ["bo", "ann"] { _ = send(name, "fine") }
+    _ = receive("bo")
+    before = [send("ann", "look"), send("bo", "look")]
+
+    for (name, line) in [("ann", "water 2"), ("ann", "water 9"), ("ann", "hot"), ("bo", "pass")] {
+      expect send(name, line).starts_with("! ")
+      expect [send("ann", "look"), send("bo", "look")] == before
+    }
   })
 }
 

@@ -9,6 +9,15 @@ test "a name is short and plain" {
   expect parse("join ann {name}") fails NotACommand { .. }
 }
 
+test parse {
+  "sand"   => :at_mound(:play(:sand))
+  "leaves" => :at_mound(:play(:leaves))
+  "dig"    => :at_mound(:play(:dig))
+  "pass"   => :at_mound(:play(:pass))
+  "leave"  => :leave
+  "quit"   => :quit
+}
+
 test "players count layers from 1" {
   expect parse("water 1") == :at_mound(:play(:water(0)))
   expect parse("water {each("", "0", "-9223372036854775808", "one", "1 2")}") fails NotACommand {

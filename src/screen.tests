@@ -1,4 +1,5 @@
 import sim
+import ./protocol
 import ./season { Season }
 
 const pair: List<Text> = ["ann", "bo"]
@@ -68,4 +69,51 @@ test "every morning fits in 80 columns" (seed: Int) {
 
 fn any_move() -> Move {
   [Move.sand, :leaves, :dig, :water(0), :water(6)][Sim.below(5)]
+}
+
+test deed {
+  "bo", :sand     => "bo kicks a layer of sand onto the mound."
+  "bo", :leaves   => "bo rakes a layer of dry leaves onto the mound."
+  "bo", :dig      => "bo scrapes off the top layer."
+  "bo", :water(0) => "bo wets the leaves in layer 1."
+  "bo", :pass     => "bo leaves the mound alone, and draws a new hand."
+}
+
+test "the moves on offer are just the ones that would be accepted" (seed: Int) {
+  var game = Season(1, seed)
+  typed: List<Text> =
+    ["sand", "leaves", "dig"] + List.filled_by(9, at => "water {at + 1}") + ["pass"]
+  while not game.is_over() {
+    game.signal(0, :silent)
+    var accepted = List<Text>(), outcomes = List<Season>()
+    for line in typed {
+      :at_mound(:play(move)) = protocol.parse(line) else panic("it's a move")
+      var trial = copy game
+      trial.play(0, move) catch _ { continue }
+      accepted.push(line)
+      outcomes.push(trial)
+    }
+
+    expect choices(game.view(0)) == accepted
+    game = copy outcomes[Sim.below(outcomes.size)]
+  }
+}
+
+test "a reading at either end of the range is in range" {
+  view = View { ..Season(1, 1).view(0), temperature: each(320, 360) }
+  expect reading(view).ends_with(" C, in range (32 to 36).")
+}
+
+test "a morning has the egg's last four days, its growth, and the time of year" {
+  view = View {
+    ..Season(1, 1).view(0),
+    day: 8,
+    egg: egg.with_history(3, [320, 321, 322, 300, 301, 302, 303, 334]),
+    temperature: 334,
+  }
+
+  text = morning(view, ["ann"])
+  expect text.starts_with("\n=== Day 9 of 24, summer ===\n")
+  expect text.contains("Lately: 30.1 > 30.2 > 30.3 > 33.4\n")
+  expect text.contains("It has grown on 4 of the 16 days it needs, with 4 to spare.")
 }
