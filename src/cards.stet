@@ -65,3 +65,9 @@ test "every thirteen cards are one whole pack" (seed: Int) {
     expect Card.all.map(card => pack.count(drawn => drawn == card)) == [3, 3, 3, 4]
   }
 }
+
+test "each pack is shuffled afresh" {
+  var deck = Deck(random.new(1))
+  packs = List.filled_by(5, _ => List.filled_by(13, _ => deck.draw()))
+  expect Set.of(packs).size == 5
+}

@@ -220,6 +220,27 @@ test "the ending agrees with what each keeper saw and did, day by day" with scen
   })
 }
 
+test "seasons differ, whether at one mound or another" with scenarios {
+  with_server(() => {
+    var skies = Set<Text>(), hands = Set<List<Text>>()
+    for mound in ["gully", "ridge", "gully"] {
+      _ = send("ann", "join ann {mound}")
+      for _ in 0..2 {
+        _ = send("ann", "start")
+        played = send("ann", "pass\n".repeat(24))
+        skies.add(after(played, " sky |"))
+        hands.add(
+          played.lines().filter(line => line.starts_with("Your hand")).map(line => "{line}")
+        )
+      }
+
+      _ = send("ann", "leave")
+    }
+
+    expect skies.size == 6 and hands.size == 6
+  })
+}
+
 test "a refused move changes nothing, and nobody else hears of it" with scenarios {
   with_server(() => {
     _ = start_with(["ann", "bo"])

@@ -86,6 +86,20 @@ test "the forecast has three days, until the season runs out, and comes true" (s
   for day, days in forecasts { expect days == report.sky[day..day + days.size] }
 }
 
+test "neither a day's weather nor a card in a hand can be learned from other seasons" {
+  seasons = List.filled_by(200, seed => Season(4, seed))
+  expect Set.of(seasons.map(season => season.sky)).size == 200
+  for day in 0..24 {
+    expect Set.of(seasons.map(season => season.sky[day])) == Set.of(weather.spell_on(day).cards)
+  }
+
+  for seat in 0..4 {
+    for slot in 0..3 {
+      expect Set.of(seasons.map(season => season.hands[seat][slot])).size == 4
+    }
+  }
+}
+
 // ## Privacy
 
 // What's about to happen, which may fairly show a keeper something new.

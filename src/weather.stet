@@ -46,3 +46,8 @@ test "each spell has all of its own weather, and no other" (seed: Int) {
     }
   }
 }
+
+test "spring, summer and autumn come in order, and last eight days each" {
+  expect [0, 7, 8, 15, 16, 23].map(day => spell_on(day))
+    == [:spring, :spring, :summer, :summer, :autumn, :autumn]
+}

@@ -19,7 +19,8 @@ fn read_until(client: net.Conn, wanted: Str) -> Text {
   heard
 }
 
-fn play_season(port: net.Port, mound: Int) {
+// Returns the season's weather.
+fn play_season(port: net.Port, mound: Int) -> Text {
   var clients = List<net.Conn>()
   for seat in 0..keepers {
     clients.push(net.connect("127.0.0.1", port))
@@ -40,11 +41,15 @@ fn play_season(port: net.Port, mound: Int) {
     on_duty.add("{offer.cut(',').0.trim()}\n".bytes)
   }
 
+  var sky = ""
   for client in clients {
     ending = read_until(client, "another season")
     if ending.count("(O grew, x didn't)") != keepers { panic("an egg has no chart") }
     if not ending.contains("\nHatched: ") { panic("the hatchlings weren't counted") }
+    sky = (ending.cut_text(" sky |").1 else panic("the weather isn't shown")).cut('\n').0
   }
+
+  sky
 }
 
 fn main() {
@@ -55,7 +60,10 @@ fn main() {
     else panic("the server didn't start")
   if Exec.stream(server, :output)?.next() is none { panic("the server didn't start") }
 
-  _ = tasks.map_index(mounds, mound => play_season(port, mound))
+  skies = tasks.map_index(mounds, mound => play_season(port, mound))
+
+  // One pair could be alike by chance.
+  if Set.of(skies).size < mounds - 1 { panic("seasons have the same weather") }
 
   if exec.stop(server, :term, 10s) is not :exited(0) { panic("the server didn't stop cleanly") }
 }
