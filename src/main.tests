@@ -332,6 +332,43 @@ test "a keeper who keeps another waiting for two minutes is silent, or passes" w
   })
 }
 
+test "--patience sets the wait for a signal, and for a move" with scenarios {
+  patience = each(3s, 30s, 5m)
+  scenarios.run(main, settings: ["--listen", "127.0.0.1:8090", "--patience", "{patience}"], () => {
+    _ = start_with(["ann", "bo"])
+    _ = send("bo", "fine")
+
+    // The server looks at the clock once a second, and a reply takes 100 ms to be seen.
+    for wanted in ["Signals: ann silent, bo fine.", "ann leaves the mound alone"] {
+      since = Clock.monotonic()
+      reply = write_bytes("bo", "", patience + 5s).bytes().utf8_lossy()
+      expect reply.starts_with("Time is up.\n{wanted}")
+      expect patience - 100ms <= Clock.monotonic() - since <= patience + 1100ms
+    }
+  })
+}
+
+test "a patience of under a second is refused" with scenarios {
+  scenarios.run(main, autostart: false, () => {
+    expect scenarios.run_command("--listen 127.0.0.1:8090 --patience 999ms").exit_code == 2
+  })
+}
+
+test "a late keeper can't win time by looking, being refused, or coming back" with scenarios {
+  with_server(() => {
+    line = return_line(start_with(["ann", "bo", "cy"])[0])
+    _ = send("bo", "fine")
+    wait(100s)
+    _ = send("ann", "look\npass\nstart")
+    _ = send("ann again", line)
+    close("ann again")
+    _ = send("ann once more", line)
+    expect not receive("bo").contains("Time is up.")
+    wait(21s)
+    expect receive("bo").starts_with("Time is up.\n")
+  })
+}
+
 test "the clock starts again for the move" with scenarios {
   with_server(() => {
     _ = start_with(["ann", "bo"])
@@ -368,6 +405,36 @@ test "quitting or an overlong line closes the connection and frees the seat" wit
     _ = join("ann")
     expect write_bytes("ann", each("quit\n", "x".repeat(300) + "\n"), 1s).is_closed()
     expect join("bo").contains("At gully: bo.")
+  })
+}
+
+test "a line may have 256 bytes, and no more" with scenarios {
+  with_server(() => {
+    _ = receive("ann")
+    expect send("ann", "help".pad_end(256)).starts_with("join NAME MOUND")
+    expect send("ann", "help".pad_end(257)) == "! That line is too long. Goodbye.\n"
+  })
+}
+
+test "a client may be silent for almost 5 minutes, or 30 with a seat" with scenarios {
+  with_server(() => {
+    (line, limit) = each(("help", 5m), ("join ann gully", 30m))
+    _ = send("ann", line)
+    wait(limit - 5s)
+    expect receive("ann") == ""
+    wait(5s)
+    expect receive("ann") == "You've been quiet for too long. Goodbye.\n"
+  })
+}
+
+test "a keeper who stops reading holds nobody up, and is cut off" with scenarios {
+  with_server(() => {
+    _ = start_with(["ann", "bo"])
+    _ = write_bytes("ann", "look\n".repeat(500), 0s)
+    expect send("bo", "fine") == "bo signals fine.\n"
+    wait(90s)
+    heard = receive("bo")
+    expect heard.starts_with("ann was cut off") and heard.contains("=== Day 2")
   })
 }
 

@@ -16,7 +16,7 @@ test "a full server makes room by dropping the game that's been deserted longest
   var state = State {}, tx = Tx.for_test()
   first = state.play_alone(edit tx, "first")
   second = state.play_alone(edit tx, "second")
-  for i in 2..max_games { state.run(edit tx, state.connect(), :join("ann", "m{i}")) }
+  for i in 2..5_000 { state.run(edit tx, state.connect(), :join("ann", "m{i}")) }
   expect state.play_alone(edit tx, "extra") fails :no_room
 
   state.disconnect(edit tx, second)
@@ -33,7 +33,7 @@ test "a client that doesn't read is dismissed before its outbox grows large" {
 
   outbox = state.take_outbox(client)
   expect outbox.is_last and outbox.text.ends_with("You fell too far behind. Goodbye.\n")
-  expect outbox.text.size < max_outbox_size + 100
+  expect 31 << 10 < outbox.text.size < (32 << 10) + 100
 }
 
 // ## A crowd
