@@ -29,8 +29,34 @@ pub type Game {
   waiting_since: MonotonicTime? = none,  // When a keeper began to wait for the others.
   pub readonly deserted_since: MonotonicTime? = none,
 }
+  // **Going away holds nobody up.**
+  claim every pub method {
+    if succeeds and not (old self).is_stuck() { not @is_stuck() }
+  }
 
-pub fn Game.new(name: Name) -> Game { Game { name } }
+// Whether someone is here, and the season only waits for keepers who aren't.
+spec fn Game.is_stuck(self) -> Bool {
+  @season is some(current)
+    and (any seat in @seats { seat.presence is :here(_) })
+    and every at, seat in @seats { not (seat.presence is :here(_) and current.waits_for(at)) }
+}
+
+// Whether someone who's here has done their part, and has to wait for another.
+spec fn Game.keeps_someone_waiting(self) -> Bool {
+  @season is some(current)
+    and any at, seat in @seats { seat.presence is :here(_) and not current.waits_for(at) }
+}
+
+// A season that has ended is further on than any that hasn't.
+spec fn Game.stage(self) -> Int {
+  if @season is some(current) { current.stage() } else { 50 }
+}
+
+pub fn Game.new(name: Name) -> Game {
+  claim not result.is_stuck()
+
+  Game { name }
+}
 
 // Returns what has been said since the last call, in order.
 pub fn Game.take_letters(edit self) -> List<Letter> { replace(edit @letters, []) }
@@ -132,6 +158,15 @@ fn Game.begin_day(edit self) {
 }
 
 fn Game.record_signal(edit self, seat: Size, word: Signal) fails Refusal {
+  claim if succeeds {
+    old @season is some(was)
+      and @season is some(now)
+      and now.day() == was.day()
+      and every other: Int {
+        now.owes_signal(other) == (other != seat and was.owes_signal(other))
+      }
+  }
+
   edit current = @season else fail Refusal.no_season
   current.signal(seat, word)
   if not current.yet_to_signal().is_empty() {
@@ -143,6 +178,8 @@ fn Game.record_signal(edit self, seat: Size, word: Signal) fails Refusal {
 }
 
 fn Game.record_move(edit self, seat: Size, move: Move) fails Refusal {
+  claim if succeeds { @stage() > (old self).stage() }
+
   edit current = @season else fail Refusal.no_season
   current.play(seat, move)
   outcome = current.report()
@@ -158,6 +195,10 @@ fn Game.record_move(edit self, seat: Size, move: Move) fails Refusal {
 
 // The seats that the season is waiting for.
 fn Game.awaited(self) -> List<Size> {
+  claim if @season is some(current) {
+    every seat: Size { result.has(seat) == current.waits_for(seat) }
+  }
+
   current = @season else return []
   seats = current.yet_to_signal()
   if seats.is_empty() { [current.on_duty()] } else { seats }
@@ -165,10 +206,22 @@ fn Game.awaited(self) -> List<Size> {
 
 // Stops waiting: those who owe a signal are silent, or else the keeper on duty passes.
 fn Game.move_on(edit self) {
+  claim @stage() > (old self).stage()
+
   current = @season else panic("a season is under way")
   (late, on_duty) = (current.yet_to_signal(), current.on_duty())
   {
-    for seat in late { @record_signal(seat, :silent) }
+    for done, seat in late {
+      invariant @season is some(now)
+        and old @season is some(was)
+        and now.day() == was.day()
+        and every other: Int {
+          now.owes_signal(other) == (was.owes_signal(other) and not late[..done].has(other))
+        }
+
+      @record_signal(seat, :silent)
+    }
+
     if late.is_empty() { @record_move(on_duty, :pass) }
   } catch refusal {
     panic("an awaited keeper can always be silent or pass: {refusal}")
@@ -176,7 +229,12 @@ fn Game.move_on(edit self) {
 }
 
 fn Game.skip_the_absent(edit self) {
+  claim not @is_stuck()
+  claim @stage() >= (old self).stage()
+
   while @season is not none and @here_count() > 0 and not @awaited().any(seat => @is_here(seat)) {
+    invariant @stage() >= (old self).stage()
+
     @move_on()
   }
 }
@@ -186,20 +244,39 @@ fn Game.skip_the_absent(edit self) {
 // Call this after every change. The clock only runs while someone is kept waiting, so a lone keeper
 // can take their time, and so can a whole table that has stopped for tea.
 pub fn Game.note_time(edit self, now: MonotonicTime) {
+  // **Going quiet starts the clock,** and one that's running isn't set back.
+  claim @waiting_since
+    == if @keeps_someone_waiting() { (old @waiting_since) else now } else { none }
+
   @waiting_since = if @is_anyone_waiting() { @waiting_since else now } else { none }
   @deserted_since = if @here_count() == 0 { @deserted_since else now } else { none }
 }
 
 fn Game.is_anyone_waiting(self) -> Bool {
-  @season is not none and @awaited().count(seat => @is_here(seat)) < @here_count()
+  claim result == @keeps_someone_waiting()
+
+  if @season is none { return false }
+  awaited = @awaited()
+  for seat in 0..@seats.size {
+    if @is_here(seat) and not awaited.has(seat) { return true }
+  }
+
+  false
 }
 
 pub fn Game.is_overdue(self, now: MonotonicTime, patience: Duration) -> Bool {
+  claim if @deserted_since is none {
+    result == (@waiting_since is some(since) and now - since >= patience)
+  }
+
   @waiting_since is some(since) and now - since >= patience
     or @deserted_since is some(left_at) and now - left_at >= max_time_deserted
 }
 
 pub fn Game.time_out(edit self) {
+  // **Going quiet holds nobody up** once the time is up.
+  claim if (old self).keeps_someone_waiting() { @stage() > (old self).stage() }
+
   if @here_count() == 0 {
     for edit seat in @seats { seat.presence = :gone }
     return

@@ -62,6 +62,20 @@ pub fn Season.yet_to_signal(self) -> List<Size> {
   seats
 }
 
+pub spec fn Season.owes_signal(self, seat: Int) -> Bool {
+  0 <= seat < @signals.size and @signals[seat] is none
+}
+
+// Whether the season needs a signal from this seat, or has them all and needs its move.
+pub spec fn Season.waits_for(self, seat: Int) -> Bool {
+  if @signals.has(none) { @owes_signal(seat) } else { seat == @moves.size % @eggs.size }
+}
+
+// How far the season has come. Each day has two stages: the signals, and then the move.
+pub spec fn Season.stage(self) -> Int {
+  2 * @moves.size + if @signals.has(none) { 0 } else { 1 }
+}
+
 // ## Playing
 
 pub fn Season.signal(edit self, seat: Size, signal: Signal) fails Refusal {
