@@ -97,6 +97,11 @@ pub fn Game.cut_off(edit self, client: ClientId) {
 // A connection can die unnoticed, so the key also takes a seat from a client that seems to be here.
 // Returns that client.
 pub fn Game.come_back(edit self, client: ClientId, key: Str) -> ClientId? fails Refusal {
+  // **A seat is only given back for a key,** and never to one who left it.
+  claim if succeeds {
+    any kept in old @seats { kept.key == key and kept.presence is not :gone }
+  }
+
   seat = @seats.find_where(each_seat => sha256.constant_time_eq(each_seat.key.bytes, key.bytes))
     else fail Refusal.wrong_key
   if @seats[seat].presence is :gone { fail Refusal.wrong_key }
@@ -142,6 +147,11 @@ pub fn Game.signal(edit self, client: ClientId, word: Signal) fails Refusal {
 }
 
 pub fn Game.play(edit self, client: ClientId, move: Move) fails Refusal {
+  // **Nobody plays another's turn.**
+  claim if succeeds {
+    old @season is some(was) and (old @seats)[was.on_duty()].presence == :here(client)
+  }
+
   @record_move(@seat_of(client), move)
   @skip_the_absent()
 }
