@@ -243,8 +243,6 @@ fn Game.skip_the_absent(edit self) {
   claim @stage() >= (old self).stage()
 
   while @season is not none and @here_count() > 0 and not @awaited().any(seat => @is_here(seat)) {
-    invariant @stage() >= (old self).stage()
-
     @move_on()
   }
 }
