@@ -95,7 +95,8 @@ test "a day is two signals, a move and a night" with scenarios {
 
 test "a lone keeper plays a season without signals, and can start another" with scenarios {
   with_server(() => {
-    expect start_with(["ann"])[0].contains("\n> Your move: ")
+    morning = start_with(["ann"])[0]
+    expect morning.contains("\n> Your move: ") and not morning.contains("Signals")
     expect send("ann", "fine") == "! There's nobody to signal to. Just make your move.\n"
     expect not send("ann", "pass\n".repeat(23)).contains("Hatched")
     ending = send("ann", "pass")
@@ -333,7 +334,7 @@ test "a keeper who keeps another waiting for two minutes is silent, or passes" w
 }
 
 test "--patience sets the wait for a signal, and for a move" with scenarios {
-  patience = each(3s, 30s, 5m)
+  patience = each(1s, 3s, 30s, 5m)
   scenarios.run(main, settings: ["--listen", "127.0.0.1:8090", "--patience", "{patience}"], () => {
     _ = start_with(["ann", "bo"])
     _ = send("bo", "fine")

@@ -4,6 +4,7 @@ test "case and spare spaces are ignored" {
 
 test "a name is short and plain" {
   expect parse("join abcdefghijkl gully") == :join("abcdefghijkl", "gully")
+  expect parse("join a 1") == :join("a", "1")
   name = each("abcdefghijklm", "a:b", "zoë", "a\u{1b}b")
   expect parse("join {name} gully") fails NotACommand { .. }
   expect parse("join ann {name}") fails NotACommand { .. }

@@ -117,3 +117,9 @@ test "a morning has the egg's last four days, its growth, and the time of year" 
   expect text.contains("Lately: 30.1 > 30.2 > 30.3 > 33.4\n")
   expect text.contains("It has grown on 4 of the 16 days it needs, with 4 to spare.")
 }
+
+test "an egg's past is shown once it has two days" {
+  view = Season(1, 1).view(0)
+  expect not reading(View { ..view, egg: egg.with_history(3, [320]) }).contains("Lately")
+  expect reading(View { ..view, egg: egg.with_history(3, [310, 320]) }).ends_with("31.0 > 32.0")
+}
