@@ -299,8 +299,9 @@ pub fn Game.time_out(edit self) {
 
 const start_prompt = "> Type start once everyone is here."
 
-// This is the only code that may take a view, as main.stet claims.
-fn Game.show(edit self, seat: Size, page: screen.Page) {
+// This is the only code that may take a view, as main.stet claims. It may not fail or use a port,
+// since a refusal or a log line could carry the view elsewhere.
+fn Game.show(edit self, seat: Size, page: screen.Page) fails nothing uses nothing {
   // **A keeper's view goes to that keeper,** and nowhere else.
   claim identical(self, Game { ..old self, letters: @letters })
   claim if @season is some(current) and @seats[seat].presence is :here(client) {
