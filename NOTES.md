@@ -1,6 +1,10 @@
 # Notes
 
 ## Open questions about the spec
+- **Should a temperature be impossible to work out?** No keeper is told another's. But every mound
+  starts at 32 C, everyone sees the weather and the moves, and a night has no chance in it, so a player
+  who knows the rates can calculate every layer. Here that's allowed. Preventing it would take hidden
+  chance, such as in the starting heat, which would change the balance.
 - **May a keeper pass?** The spec lists adding, removing and wetting. Here a keeper may also pass,
   since a hand can hold nothing playable, and a keeper who has gone can't be waited for.
 - **May a signal be any word?** Here it's one of seven, since a free word such as "thirtythree"
@@ -26,6 +30,8 @@
   5 and 2 for two, 5, 4 and 2 for three, and 5 to 2 for four.
 - One card is played each day, however many keepers there are. A hand is three cards, and private. A
   pack is 3 sand, 3 leaves, 3 dig and 4 water, and a new one is shuffled when it runs out.
+- A played card is replaced from the pack, and a pass replaces the whole hand.
+- Each season has its own random weather and packs. The forecast is for today and the next two days.
 - Each night, neighbors trade 40% of their difference if both are sand, and 30% otherwise, rounded
   toward nothing. Then wet leaves rot. Then the top closes 40% of its gap to the weather if it's
   sand, and 10% if it's leaves. No heat goes into the ground.
@@ -35,6 +41,7 @@
 - A signal needn't be true. A lone keeper doesn't signal.
 - Names are 1 to 12 letters or digits, and case is ignored. Nobody can join during a season.
 - The clock runs only while a connected keeper is waiting for another, and starts again for the move.
+  `--patience` may be as short as one second.
 - A keeper who has left or been cut off is silent and passes, and has no seat in the next season.
 - One who was cut off can come back with the key shown at the start, which also takes the seat from
   an old connection. One who typed `leave` or `quit` can't.
