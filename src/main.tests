@@ -349,6 +349,17 @@ test "--patience sets the wait for a signal, and for a move" with scenarios {
   })
 }
 
+test "a keeper isn't cut off for waiting out a long patience" with scenarios {
+  scenarios.run(main, settings: ["--listen", "127.0.0.1:8090", "--patience", "20m"], () => {
+    _ = start_with(["ann", "bo"])
+    _ = send("bo", "fine")
+    wait(19m)
+    _ = send("ann", "fine")
+    wait(19m)
+    expect receive("bo") == "Signals: ann fine, bo fine.\nWaiting for ann to tend the mound.\n"
+  })
+}
+
 test "a patience of under a second is refused" with scenarios {
   scenarios.run(main, autostart: false, () => {
     expect scenarios.run_command("--listen 127.0.0.1:8090 --patience 999ms").exit_code == 2
