@@ -360,6 +360,28 @@ test "a keeper isn't cut off for waiting out a long patience" with scenarios {
   })
 }
 
+type PatienceInMinutes = Int where 1 <= it <= 180
+
+// Whoever goes next takes all but the last seconds of their time, through a day and the next
+// signals. So bo is quiet for as long as the rules ever let a keeper be while a clock is running.
+test "whatever the patience, a keeper who's in time is never cut off or passed over" (
+  minutes: PatienceInMinutes,
+) with scenarios {
+  patience = minutes * 1m
+  scenarios.run(main, settings: ["--listen", "127.0.0.1:8090", "--patience", "{patience}"], () => {
+    _ = start_with(["ann", "bo"])
+    _ = send("bo", "fine")
+    for line in ["fine", "pass\nfine"] {
+      wait(patience - 2s)
+      heard = send("ann", line)
+      expect not heard.contains("cut off") and not heard.contains("Time is up.")
+    }
+
+    wait(patience - 2s)
+    expect send("bo", "hot").contains("\nSignals: ann fine, bo hot.\n> Your move: ")
+  })
+}
+
 test "a patience of under a second is refused" with scenarios {
   scenarios.run(main, autostart: false, () => {
     expect scenarios.run_command("--listen 127.0.0.1:8090 --patience 999ms").exit_code == 2
