@@ -48,4 +48,5 @@
 - A season whose keepers are all cut off is kept for ten minutes. The server holds 5,000 mounds, and
   when it's full, the one that's been deserted longest makes way.
 - A connection is closed after a wrong key, ten lines in a row that aren't commands, a line of over
-  256 bytes, 32 KB of unsent output, or silence for 5 minutes (30 with a seat).
+  256 bytes, 32 KB of unsent output, or silence for 5 minutes. With a seat, that's 30 minutes, or four
+  times `--patience` if that's longer, so that nobody is cut off for waiting their turn.

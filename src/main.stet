@@ -27,7 +27,7 @@ fn main() {
       address.port,
       talk.options,
       port => Console.line("listening on {address.line_with_port(port)}"),
-      connection => talk.handle_connection(edit connection),
+      connection => talk.handle_connection(edit connection, patience),
       talk.send_goodbye,
       background: () => state.keep_time(patience),
     )

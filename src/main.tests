@@ -461,6 +461,16 @@ test "a client may be silent for almost 5 minutes, or 30 with a seat" with scena
   })
 }
 
+test "a seated client may be silent for four times a long patience, and no more" with scenarios {
+  scenarios.run(main, settings: ["--listen", "127.0.0.1:8090", "--patience", "1h"], () => {
+    _ = join("ann")
+    wait(4h - 5s)
+    expect receive("ann") == ""
+    wait(5s)
+    expect receive("ann") == "You've been quiet for too long. Goodbye.\n"
+  })
+}
+
 test "a keeper who stops reading holds nobody up, and is cut off" with scenarios {
   with_server(() => {
     _ = start_with(["ann", "bo"])

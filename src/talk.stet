@@ -11,7 +11,7 @@ import ./state { Shared }
 const max_line_size = 256
 const max_typos_in_a_row = 10  // After this many, the client must be speaking another protocol.
 const idle_time_unseated = 5m
-const idle_time_seated = 30m
+const min_idle_time_seated = 30m
 
 pub const options: listener.Options = listener.Options {
   shutdown_timeout: 4s,
@@ -28,7 +28,7 @@ fn disconnect(client: ClientId) {
   shared_state.change(Shared, (shared, tx) => shared.disconnect(edit tx, client))
 }
 
-pub fn handle_connection(edit connection: listener.Connection) {
+pub fn handle_connection(edit connection: listener.Connection, patience: Duration) {
   guest = Guest { client: shared_state.change(Shared, (shared, _) => shared.connect()) }
   connection.send(help.welcome)
   var typos = 0
@@ -37,7 +37,7 @@ pub fn handle_connection(edit connection: listener.Connection) {
     connection.send(outbox.text)
     if outbox.is_last { return }
 
-    line = read_line_or_wake(edit connection, guest.client) else continue
+    line = read_line_or_wake(edit connection, guest.client, patience) else continue
     if line.trim().is_empty() { continue }
     command = protocol.parse(line) catch typo {
       typos += 1
@@ -57,10 +57,18 @@ pub fn handle_connection(edit connection: listener.Connection) {
   }
 }
 
+// A keeper who has signaled may have to wait out the other signals and the move, and then has their
+// own time to signal again. The fourth share is to spare.
+fn idle_time_seated(patience: Duration) -> Duration { max(min_idle_time_seated, patience * 4) }
+
 // Returns none as soon as there's something to send.
-fn read_line_or_wake(edit connection: listener.Connection, client: ClientId) -> List<u8>? {
+fn read_line_or_wake(
+  edit connection: listener.Connection,
+  client: ClientId,
+  patience: Duration,
+) -> List<u8>? {
   is_seated = shared_state.read(Shared, shared => shared.is_seated(client))
-  connection.idle_timeout = if is_seated { idle_time_seated } else { idle_time_unseated }
+  connection.idle_timeout = if is_seated { idle_time_seated(patience) } else { idle_time_unseated }
   connection.mark_idle()
   connection.read_line_or(
     max_line_size,
