@@ -471,6 +471,15 @@ test "a seated client may be silent for four times a long patience, and no more"
   })
 }
 
+test "a keeper who stops to think in the middle of a word keeps their seat" with scenarios {
+  with_server(() => {
+    _ = start_with(["ann", "bo"])
+    _ = write_bytes("bo", "fi", 1s)
+    wait(6m)
+    expect send("bo", "ne") == "bo signals fine.\n"
+  })
+}
+
 test "a keeper who stops reading holds nobody up, and is cut off" with scenarios {
   with_server(() => {
     _ = start_with(["ann", "bo"])
