@@ -461,6 +461,23 @@ test "a client may be silent for almost 5 minutes, or 30 with a seat" with scena
   })
 }
 
+test "a client may be silent for just as long, wherever its input stopped" with scenarios {
+  with_server(() => {
+    (line, limit) = each(("help", 5m), ("join ann gully", 30m))
+    _ = send("ann", line)
+    typing = "look\r\n \nwhat\n"
+    _ = write_bytes("ann", typing[..each(1..=typing.size)], 1s)
+
+    // Being sent something neither shortens the time nor adds to it.
+    wait(1m)
+    _ = send("bo", "join bo gully\nquit")
+    wait(limit - 1m - 5s)
+    expect not write_bytes("ann", "", 1s).is_closed()
+    wait(5s)
+    expect receive("ann") == "You've been quiet for too long. Goodbye.\n"
+  })
+}
+
 test "a seated client may be silent for four times a long patience, and no more" with scenarios {
   scenarios.run(main, settings: ["--listen", "127.0.0.1:8090", "--patience", "1h"], () => {
     _ = join("ann")
