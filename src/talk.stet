@@ -15,7 +15,6 @@ const min_idle_time_seated = 30m
 
 pub const options: listener.Options = listener.Options {
   shutdown_timeout: 4s,
-  read_timeout: 5m,
   files_per_connection: 0,
   memory_per_connection: 96 << 10,
   limits: tasks.Limits { cpu: :per_slice(10s), memory: 2 << 20 },
