@@ -298,6 +298,18 @@ test "of several connections with one key, just one keeps the seat" with scenari
   })
 }
 
+test "one connection keeps the seat even if each sends its key twice" with scenarios {
+  with_server(() => {
+    line = return_line(start_with(["ann", "bo"])[0])
+    heard = simulate(
+      only: [],
+      () => tasks.map_index(2, i => send("new{i}", "{line}\n{line}") + receive("new{i}")),
+    )
+    expect heard.count(text => text.contains("on another connection. Goodbye.\n")) == 1
+    expect receive("bo") == "ann is back.\n".repeat(2)
+  })
+}
+
 test "a deserted season is kept for ten minutes" with scenarios {
   with_server(() => {
     line = return_line(start_with(["ann"])[0])
