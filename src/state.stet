@@ -77,9 +77,14 @@ fn State.dismiss(edit self, edit tx: Tx, client: ClientId, text: Str) {
   @clients.at_to_edit(client).outbox.is_last = true
 }
 
+fn State.is_dismissed(self, client: ClientId) -> Bool { @clients.at(client).outbox.is_last }
+
 // ## Commands
 
 pub fn State.run(edit self, edit tx: Tx, client: ClientId, command: Command) fails Refusal {
+  // **Goodbye is final,** though more lines may have arrived before the connection closes.
+  claim if (old self).is_dismissed(client) { succeeds and identical(self, old self) }
+
   match command {
     :join(keeper, mound) => @join(edit tx, client, keeper, mound)
     :come_back(mound, key) => @come_back(edit tx, client, mound, key)
