@@ -85,6 +85,7 @@ pub fn State.run(edit self, edit tx: Tx, client: ClientId, command: Command) fai
   // **Goodbye is final,** though more lines may have arrived before the connection closes.
   claim if (old self).is_dismissed(client) { succeeds and identical(self, old self) }
 
+  if @is_dismissed(client) { return }
   match command {
     :join(keeper, mound) => @join(edit tx, client, keeper, mound)
     :come_back(mound, key) => @come_back(edit tx, client, mound, key)
