@@ -56,6 +56,12 @@ test "a keeper is told once the egg's fate is settled" {
     == "Your egg: 36.1 C, TOO HOT (32 to 36). Lately: 32.0 > 32.0 > 32.0 > 32.0"
 }
 
+test "a lone keeper isn't told that other eggs may hatch, but one of a team is" {
+  expect progress(View { ..Season(1, 1).view(0), day: 9 }) == "It can no longer hatch in time."
+  expect progress(View { ..Season(2, 1).view(0), day: 9 })
+    == "It can no longer hatch in time, but the others may."
+}
+
 test "every morning fits in 80 columns" (seed: Int) {
   names = List<Text>.filled(4, "abcdefghijkl")
   var game = Season(4, seed)
