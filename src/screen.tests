@@ -1,4 +1,5 @@
 import sim
+import ./heat { Heat }
 import ./protocol
 import ./season { Season }
 
@@ -60,6 +61,22 @@ test "a lone keeper isn't told that other eggs may hatch, but one of a team is" 
   expect progress(View { ..Season(1, 1).view(0), day: 9 }) == "It can no longer hatch in time."
   expect progress(View { ..Season(2, 1).view(0), day: 9 })
     == "It can no longer hatch in time, but the others may."
+}
+
+test "no morning speaks to a lone keeper of others, however their egg is doing" (seed: Int) {
+  var game = Season(1, seed)
+  while not game.is_over() {
+    game.signal(0, :silent)
+    for grown in 0..=game.day() {
+      history = List.filled_by(game.day(), day => Heat(if day < grown { 340 } else { 300 }))
+      text = morning(View { ..game.view(0), egg: egg.with_history(3, history) }, ["ann"])
+      expect ["other", "'s egg", "signal", "waiting"].all(
+        word => not text.lower_ascii().contains(word)
+      )
+    }
+
+    game.play(0, any_move()) catch _ { game.play(0, :pass) }
+  }
 }
 
 test "every morning fits in 80 columns" (seed: Int) {
