@@ -98,10 +98,11 @@ fn reading(view: View) -> Text {
 fn progress(view: View) -> Text {
   growth = view.egg.growth
   spare = growth + (season_days - view.day) - days_to_hatch
+  is_alone = view.egg_layers.size == 1
   if view.egg.hatches() {
-    "It has grown enough to hatch. Now help the others."
+    "It has grown enough to hatch." + if is_alone { "" } else { " Now help the others." }
   } else if spare < 0 {
-    "It can no longer hatch in time, but the others may."
+    "It can no longer hatch in time" + if is_alone { "." } else { ", but the others may." }
   } else {
     "It has grown on {growth} of the {days_to_hatch} days it needs, with {spare} to spare."
   }

@@ -63,6 +63,14 @@ test "a lone keeper isn't told that other eggs may hatch, but one of a team is" 
     == "It can no longer hatch in time, but the others may."
 }
 
+test "only a keeper in a team is asked to help the others" {
+  grown = egg.with_history(3, List.filled(16, Heat(340)))
+  expect progress(View { ..Season(1, 1).view(0), day: 16, egg: grown })
+    == "It has grown enough to hatch."
+  expect progress(View { ..Season(2, 1).view(0), day: 16, egg: grown })
+    == "It has grown enough to hatch. Now help the others."
+}
+
 test "no morning speaks to a lone keeper of others, however their egg is doing" (seed: Int) {
   var game = Season(1, seed)
   while not game.is_over() {
