@@ -1,4 +1,5 @@
-// Plays whole seasons against the built server, at many mounds at once, over real sockets.
+// Plays whole seasons against the built server, at many mounds at once, over real sockets, and then
+// fills it with as many mounds as it holds.
 // The program's path is in PROGRAM, and a free port in PORT.
 import exec
 import net
@@ -7,6 +8,7 @@ import tasks
 
 const mounds = 100
 const keepers = 4
+const max_mounds = 5_000
 
 // Reads until `wanted` has arrived, and returns all that was read.
 fn read_until(client: net.Conn, wanted: Str) -> Text {
@@ -52,6 +54,28 @@ fn play_season(port: net.Port, mound: Int) -> Text {
   sky
 }
 
+// Starts a season alone and hangs up. Returns the command for coming back.
+fn desert_season(port: net.Port, mound: Int) -> Text {
+  client = net.connect("127.0.0.1", port)
+  client.add("join ann d{mound}\nstart\n".bytes)
+  morning = read_until(client, "> Your move: ")
+  morning.lines().first_where(line => line.starts_with("  return ")) else panic("no key")
+}
+
+// With one season too many, just the first is dropped.
+fn fill_server(port: net.Port) {
+  var returns = List<Text>()
+  for mound in 0..=max_mounds { returns.push(desert_season(port, mound)) }
+
+  for (line, answer) in [(returns[0], "No seat is being kept"), (returns[1], "ann is back.")] {
+    client = net.connect("127.0.0.1", port)
+    client.add("{line}\nquit\n".bytes)
+    var heard = ""
+    while client.next() is some(bytes) { heard.add(bytes.utf8_lossy()) }
+    if not heard.contains(answer) { panic("the wrong season made way") }
+  }
+}
+
 fn main() {
   program = Env.get("PROGRAM") else panic("PROGRAM isn't set")
   port = settings.port("PORT") else panic("PORT isn't set")
@@ -65,5 +89,6 @@ fn main() {
   // One pair could be alike by chance.
   if Set.of(skies).size < mounds - 1 { panic("seasons have the same weather") }
 
+  fill_server(port)
   if exec.stop(server, :term, 10s) is not :exited(0) { panic("the server didn't stop cleanly") }
 }
