@@ -5,6 +5,14 @@
   starts at 32 C, everyone sees the weather and the moves, and a night has no chance in it, so a player
   who knows the rates can calculate every layer. Here that's allowed. Preventing it would take hidden
   chance, such as in the starting heat, which would change the balance.
+- **Should a mound be private?** Here anyone who knows its name can sit down between seasons, and
+  then start one before the friends arrive, or join and leave so fast that a slow client falls behind
+  and is closed. Nobody can turn them out. A password for the mound would stop that.
+- **Should one address have a limit on mounds?** Here it has none. With 5,000 connections it can keep
+  everyone else from making one, and by deserting 5,000 seasons, which takes seconds, it can push out
+  every season that's being kept. A limit would also apply to a school behind one address.
+- **Should `leave` be final?** It's one letter from the card `leaves`, and here it gives up the seat at
+  once and for good, which ends a lone keeper's season. It could ask first, or let the key still work.
 - **May a keeper pass?** The spec lists adding, removing and wetting. Here a keeper may also pass,
   since a hand can hold nothing playable, and a keeper who has gone can't be waited for.
 - **May a signal be any word?** Here it's one of seven, since a free word such as "thirtythree"
