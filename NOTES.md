@@ -52,7 +52,7 @@
   `--patience` may be as short as one second.
 - A keeper who has left or been cut off is silent and passes, and has no seat in the next season.
 - One who was cut off can come back with the key shown at the start, which also takes the seat from
-  an old connection. One who typed `leave` or `quit` can't.
+  an old connection. One who typed `leave`, `leave now` or `quit` can't.
 - A season whose keepers are all cut off is kept for ten minutes. The server holds 5,000 mounds, and
   when it's full, the one that's been deserted longest makes way.
 - A connection is closed after a wrong key, ten lines in a row that aren't commands, a line of over

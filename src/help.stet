@@ -24,7 +24,7 @@ pub const commands = """
   pass               leave the mound alone, and draw a new hand
   look               show the day again
   return MOUND KEY   take your seat again after being cut off
-  leave, quit        give up your seat, or do that and disconnect
+  leave now, quit    give up your seat for good, or do that and disconnect
   rules, help        explain the game, or show this list
 
   """

@@ -38,7 +38,8 @@ test "a newcomer can read the rules and the commands" with scenarios {
   with_server(() => {
     expect send("ann", "rules")
       .contains("at 32 to 36 C, and hatches if it grew on 16 of the 24 days.")
-    expect send("ann", "help").starts_with("join NAME MOUND")
+    commands = send("ann", "help")
+    expect commands.starts_with("join NAME MOUND") and commands.contains("\nleave now")
   })
 }
 
@@ -322,6 +323,53 @@ test "a deserted season is kept for ten minutes" with scenarios {
     _ = send("bo", "quit")
     wait(2m)
     expect join("cy").contains("At gully: cy.")
+  })
+}
+
+// ## Leaving
+
+const not_seated = "! Join a mound first, as in: join ann gully\n"
+
+// Starts a season for ann and bo, who both signal, so that it's ann's move. Returns her way back.
+fn reach_anns_move() -> Text {
+  line = return_line(start_with(["ann", "bo"])[0])
+  for name in ["bo", "ann"] { _ = send(name, "fine") }
+  _ = receive("bo")
+  line
+}
+
+test "leave now gives up a seat for good" with scenarios {
+  with_server(() => {
+    line = reach_anns_move()
+    expect send("ann", "  LEAVE   Now ") == "You leave the mound.\n"
+    expect receive("bo").starts_with(
+      "ann leaves, and the season goes on.\n"
+        + "ann leaves the mound alone, and draws a new hand.\n\n=== Day 2"
+    )
+    expect send("ann", line) == "! No seat is being kept for that key. Goodbye.\n"
+  })
+}
+
+test "before a season, leave and leave now are alike" with scenarios {
+  with_server(() => {
+    for name in ["ann", "bo", "cy"] { _ = join(name) }
+    for name in ["ann", "bo"] { _ = receive(name) }
+    expect send("ann", "leave") == "You leave the mound.\n"
+    expect send("bo", "leave now") == "ann leaves. At gully: bo, cy.\nYou leave the mound.\n"
+    expect receive("cy") == "ann leaves. At gully: bo, cy.\nbo leaves. At gully: cy.\n"
+    for line in ["leave", "leave now"] { expect send("ann", line) == not_seated }
+  })
+}
+
+test "near misses of leave now aren't commands, and leave is enough after a season" with scenarios {
+  with_server(() => {
+    _ = start_with(["ann"])
+    for line in ["leaves now", "leave no", "leave now please"] {
+      expect send("ann", line) == "! That isn't a command. Type help for the list.\n"
+    }
+
+    expect send("ann", "pass\n".repeat(24)).ends_with("> Type start for another season.\n")
+    expect send("ann", "leave") == "You leave the mound.\n"
   })
 }
 

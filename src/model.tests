@@ -63,7 +63,7 @@ pub fn Model.run(edit self, client: ClientId, command: Command, luck: Luck) fail
         @dismissed.push(ousted)
       }
     }
-    :leave => {
+    :leave | :leave_now => {
       (at, seat) = place else fail Refusal.not_seated
       @rooms[at].lose(seat, for_good: true)
       @send(client, "You leave the mound.\n")

@@ -9,6 +9,7 @@ pub type Command =
   | join(keeper: Name, mound: Name)
   | come_back(mound: Name, key: Text)
   | leave
+  | leave_now
   | quit
   | help
   | rules
@@ -30,6 +31,7 @@ pub fn parse(line: [u8]) -> Command fails NotACommand {
     ["return", mound, key] => :come_back(parse_name(mound), key)
     ["return", ..] => fail NotACommand { hint: "Give the mound's name and your key." }
     ["leave"] => :leave
+    ["leave", "now"] => :leave_now
     ["quit"] => :quit
     ["help"] => :help
     ["rules"] => :rules

@@ -11,12 +11,13 @@ test "a name is short and plain" {
 }
 
 test parse {
-  "sand"   => :at_mound(:play(:sand))
-  "leaves" => :at_mound(:play(:leaves))
-  "dig"    => :at_mound(:play(:dig))
-  "pass"   => :at_mound(:play(:pass))
-  "leave"  => :leave
-  "quit"   => :quit
+  "sand"      => :at_mound(:play(:sand))
+  "leaves"    => :at_mound(:play(:leaves))
+  "dig"       => :at_mound(:play(:dig))
+  "pass"      => :at_mound(:play(:pass))
+  "leave"     => :leave
+  "leave now" => :leave_now
+  "quit"      => :quit
 }
 
 test "players count layers from 1" {

@@ -89,7 +89,7 @@ pub fn State.run(edit self, edit tx: Tx, client: ClientId, command: Command) fai
   match command {
     :join(keeper, mound) => @join(edit tx, client, keeper, mound)
     :come_back(mound, key) => @come_back(edit tx, client, mound, key)
-    :leave => {
+    :leave | :leave_now => {
       if not @is_seated(client) { fail Refusal.not_seated }
       @leave(edit tx, client)
       @tell(edit tx, client, "You leave the mound.\n")

@@ -92,7 +92,8 @@ fn Crowd.next_event(edit self, state: State) -> Event {
   client = pick(edit @rng, @clients)
   if @rng.below(1000) < @mishaps {
     drop = Event.drops(client)
-    return pick(edit @rng, [drop, drop, :says(client, :leave), :says(client, :quit)])
+    leaving = Event.says(client, pick(edit @rng, [Command.leave, :leave_now]))
+    return pick(edit @rng, [drop, drop, leaving, :says(client, :quit)])
   }
 
   // Now and then, a client says what's only meant for one who has a seat, or who has none.
