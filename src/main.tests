@@ -329,6 +329,7 @@ test "a deserted season is kept for ten minutes" with scenarios {
 // ## Leaving
 
 const not_seated = "! Join a mound first, as in: join ann gully\n"
+const leave_refused = "! To play the card, type leaves. To give up your seat, type leave now.\n"
 
 // Starts a season for ann and bo, who both signal, so that it's ann's move. Returns her way back.
 fn reach_anns_move() -> Text {
@@ -336,6 +337,17 @@ fn reach_anns_move() -> Text {
   for name in ["bo", "ann"] { _ = send(name, "fine") }
   _ = receive("bo")
   line
+}
+
+test "a keeper who types leave for leaves is refused, and plays on" with scenarios {
+  with_server(() => {
+    _ = reach_anns_move()
+    before = send("ann", "look")
+    expect send("ann", "leave") == leave_refused
+    expect receive("bo") == ""
+    expect send("ann", "look") == before
+    expect send("ann", "pass").contains("=== Day 2") and receive("bo").contains("=== Day 2")
+  })
 }
 
 test "leave now gives up a seat for good" with scenarios {
