@@ -34,6 +34,13 @@ pub type Game {
     if succeeds and not (old self).is_stuck() { not @is_stuck() }
   }
 
+  // **Play unseats nobody.**
+  claim every method except [leave, cut_off, come_back] {
+    every client: ClientId {
+      if (old self).has_keeper(client) { @has_keeper(client) }
+    }
+  }
+
 // Whether someone is here, and the season only waits for keepers who aren't.
 spec fn Game.is_stuck(self) -> Bool {
   @season is some(current)
@@ -45,6 +52,14 @@ spec fn Game.is_stuck(self) -> Bool {
 spec fn Game.keeps_someone_waiting(self) -> Bool {
   @season is some(current)
     and any at, seat in @seats { seat.presence is :here(_) and not current.waits_for(at) }
+}
+
+pub spec fn Game.has_keeper(self, client: ClientId) -> Bool {
+  any seat in @seats { seat.presence == :here(client) }
+}
+
+pub spec fn Game.is_played_by(self, client: ClientId) -> Bool {
+  @season is not none and @has_keeper(client)
 }
 
 // A season that has ended is further on than any that hasn't.

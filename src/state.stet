@@ -81,9 +81,28 @@ fn State.is_dismissed(self, client: ClientId) -> Bool { @clients.at(client).outb
 
 // ## Commands
 
+spec fn State.is_playing_at(self, client: ClientId, mound: Name) -> Bool {
+  @clients.get(client)?.mound == mound
+    and @games.get(mound) is some(current)
+    and current.is_played_by(client)
+}
+
+spec fn State.has_seat_at(self, client: ClientId, mound: Name) -> Bool {
+  @clients.get(client)?.mound == mound
+    and @games.get(mound) is some(current)
+    and current.has_keeper(client)
+}
+
 pub fn State.run(edit self, edit tx: Tx, client: ClientId, command: Command) fails Refusal {
   // **Goodbye is final,** though more lines may have arrived before the connection closes.
   claim if (old self).is_dismissed(client) { succeeds and identical(self, old self) }
+
+  // **During a season, only `leave now` and `quit` give up a seat.**
+  claim every mound: Name {
+    if (old self).is_playing_at(client, mound) and succeeds and command is not :leave_now | :quit {
+      @has_seat_at(client, mound)
+    }
+  }
 
   if @is_dismissed(client) { return }
   match command {
@@ -105,6 +124,10 @@ pub fn State.run(edit self, edit tx: Tx, client: ClientId, command: Command) fai
 }
 
 fn State.act(edit self, edit tx: Tx, client: ClientId, action: Action) fails Refusal {
+  claim every at: Name {
+    if succeeds and (old self).has_seat_at(client, at) { @has_seat_at(client, at) }
+  }
+
   mound = @clients.at(client).mound else fail Refusal.not_seated
   edit current = @games.at_to_edit(mound)
   match action {
@@ -158,6 +181,10 @@ fn State.leave(edit self, edit tx: Tx, client: ClientId) {
 // Follows every change to a game. It sets the game's clock, posts what was said, and drops the
 // game if it's closed.
 fn State.settle(edit self, edit tx: Tx, mound: Name) {
+  claim every client: ClientId {
+    if (old self).has_seat_at(client, mound) { @has_seat_at(client, mound) }
+  }
+
   @games.at_to_edit(mound).note_time(Clock.monotonic())
   letters = @games.at_to_edit(mound).take_letters()
   for letter in letters { @tell(edit tx, letter.to, letter.text) }

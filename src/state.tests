@@ -36,6 +36,51 @@ test "a client that doesn't read is dismissed before its outbox grows large" {
   expect 31 << 10 < outbox.text.size < (32 << 10) + 100
 }
 
+// ## Slips
+
+// Each line that has one byte added, dropped or changed, or two neighbors swapped.
+fn slips_of(line: [u8]) -> List<List<u8>> {
+  var slips = List<List<u8>>()
+  for at in 0..=line.size {
+    (before, rest) = (line[..at], line[at..])
+    for key in "abcdefghijklmnopqrstuvwxyz0123456789 ".bytes {
+      slips.push(concat([before, [key], rest]))
+      if rest.size >= 1 { slips.push(concat([before, [key], rest[1..]])) }
+    }
+
+    if rest.size >= 1 { slips.push(concat([before, rest[1..]])) }
+    if rest.size >= 2 { slips.push(concat([before, [rest[1], rest[0]], rest[2..]])) }
+  }
+
+  slips
+}
+
+fn State.keeps_seat_after(self, keeper: ClientId, line: [u8]) -> Bool {
+  command = protocol.parse(line) catch _ { return true }
+  var after = copy self
+  _ = after.undergo(:says(keeper, command))
+  after.is_seated(keeper) and not after.is_dismissed(keeper)
+}
+
+test "no slip of one letter in a move or a signal costs a keeper their seat" {
+  var state = State {}
+  keepers = [state.connect(), state.connect()]
+  for at, keeper in keepers {
+    expect state.undergo(:says(keeper, :join("k{at}", "gully"))) is none
+  }
+
+  expect state.undergo(:says(keepers[0], :at_mound(:start))) is none
+  for keeper in keepers[..each(0..=2)] {
+    expect state.undergo(:says(keeper, :at_mound(:signal(:fine)))) is none
+  }
+
+  moves = cards.Card.all.map(card => "{card.name}") + ["pass", "water 1"]
+  meant = each(moves + Signal.all.map(word => "{word.name}"))
+  keeper = each(keepers)
+  costly = slips_of(meant.bytes).filter(slip => not state.keeps_seat_after(keeper, slip))
+  expect costly.map(slip => slip.utf8_lossy()) == []
+}
+
 // ## A crowd
 // Six clients act at random at two mounds, for long enough to play whole seasons.
 
