@@ -11,8 +11,6 @@
 - **Should one address have a limit on mounds?** Here it has none. With 5,000 connections it can keep
   everyone else from making one, and by deserting 5,000 seasons, which takes seconds, it can push out
   every season that's being kept. A limit would also apply to a school behind one address.
-- **Should `leave` be final?** It's one letter from the card `leaves`, and here it gives up the seat at
-  once and for good, which ends a lone keeper's season. It could ask first, or let the key still work.
 - **May a keeper pass?** The spec lists adding, removing and wetting. Here a keeper may also pass,
   since a hand can hold nothing playable, and a keeper who has gone can't be waited for.
 - **May a signal be any word?** Here it's one of seven, since a free word such as "thirtythree"
@@ -29,6 +27,9 @@
 6. **Nobody plays out of turn,** before everyone has signaled, or with a card that they don't hold.
    A move that's refused changes nothing.
 7. **One keeper can't hold up the rest** by going quiet or by going away.
+8. **During a season, I only give my seat up by typing `leave now` or `quit`.** No slip of one letter
+   in a move or a signal does it.
+9. **A refused `leave` changes nothing,** for me or for anyone else.
 
 ## Other rules that a player would notice
 - The mound is a bed of leaves, four layers of sand for the eggs, and up to three layers of cover.
@@ -52,7 +53,10 @@
   `--patience` may be as short as one second.
 - A keeper who has left or been cut off is silent and passes, and has no seat in the next season.
 - One who was cut off can come back with the key shown at the start, which also takes the seat from
-  an old connection. One who typed `leave`, `leave now` or `quit` can't.
+  an old connection. Leaving is final: one who typed `leave now` or `quit` can't.
+- During a season, `leave` alone is refused, whoever's turn it is and whatever they hold. Like any
+  refusal, it plays no card, doesn't touch the clock, and isn't one of the ten lines that close a
+  connection. At any other time, it's the same as `leave now`.
 - A season whose keepers are all cut off is kept for ten minutes. The server holds 5,000 mounds, and
   when it's full, the one that's been deserted longest makes way.
 - A connection is closed after a wrong key, ten lines in a row that aren't commands, a line of over

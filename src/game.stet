@@ -76,6 +76,8 @@ pub fn Game.new(name: Name) -> Game {
 // Returns what has been said since the last call, in order.
 pub fn Game.take_letters(edit self) -> List<Letter> { replace(edit @letters, []) }
 
+pub fn Game.is_under_way(self) -> Bool { @season is not none }
+
 pub fn Game.is_closed(self) -> Bool { @seats.all(seat => seat.presence is :gone) }
 
 // ## Coming and going

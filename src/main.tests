@@ -141,7 +141,7 @@ test "a keeper who leaves is silent and passes, and has no seat next season" wit
 test "a mound's name is free once its last keeper leaves" with scenarios {
   with_server(() => {
     _ = start_with(["ann"])
-    _ = send("ann", "leave")
+    _ = send("ann", "leave now")
     expect join("ann").starts_with("ann joins. At gully: ann.")
   })
 }
@@ -280,7 +280,7 @@ test "a keeper who's cut off comes back to the same egg and hand" with scenarios
 test "a wrong key, or the key of a keeper who left, gets no seat" with scenarios {
   with_server(() => {
     mornings = start_with(["ann", "bo"])
-    _ = send("bo", "leave")
+    _ = send("bo", "leave now")
     line = each("return gully 00", "return ridge 00", return_line(mornings[1]))
     reply = write_bytes("eve", "{line}\n", 1s)
     expect reply.bytes().ends_with("! No seat is being kept for that key. Goodbye.\n")
@@ -347,6 +347,55 @@ test "a keeper who types leave for leaves is refused, and plays on" with scenari
     expect receive("bo") == ""
     expect send("ann", "look") == before
     expect send("ann", "pass").contains("=== Day 2") and receive("bo").contains("=== Day 2")
+  })
+}
+
+test "leave is refused off duty too, and before the signals" with scenarios {
+  with_server(() => {
+    _ = start_with(["ann", "bo"])
+    for name in ["bo", "ann"] {
+      expect send(name, "leave") == leave_refused
+      expect receive("ann") == "" and receive("bo") == ""
+    }
+  })
+}
+
+test "a refused leave isn't a mistake, however often it's typed" with scenarios {
+  with_server(() => {
+    morning = start_with(["ann"])[0]
+    for _ in 0..12 { expect send("ann", "leave") == leave_refused }
+    expect not write_bytes("ann", "", 1s).is_closed()
+
+    close("ann")
+    back = send("ann", return_line(morning))
+    expect back.contains("=== Day 1 of 24") and hand_in(back) == hand_in(morning)
+  })
+}
+
+// Signals, and returns when the other keeper's time ran out.
+fn signal_and_wait(name: Str) -> MonotonicTime {
+  _ = send(name, "fine")
+  reply = write_bytes(name, "", 10s).bytes().utf8_lossy()
+  expect reply.starts_with("Time is up.\nSignals: ann silent, bo fine.\n")
+  Clock.monotonic()
+}
+
+// At ridge, another ann is just as late, and types nothing.
+test "a refused leave doesn't touch the clock" with scenarios {
+  scenarios.run(main, settings: ["--listen", "127.0.0.1:8090", "--patience", "3s"], () => {
+    _ = start_with(["ann", "bo"])
+    _ = send("quiet ann", "join ann ridge")
+    _ = send("other bo", "join bo ridge\nstart")
+    (at_gully, at_ridge, _) = tasks.all(
+      () => signal_and_wait("bo"),
+      () => signal_and_wait("other bo"),
+      () => for _ in 0..10 {
+        expect send("ann", "leave").count(leave_refused) == 1  // Other news arrives too.
+        _ = tasks.sleep(400ms)  // A reply takes another 100 ms to be seen.
+      },
+    )
+    expect at_gully == at_ridge
+    expect send("ann", "pass").contains("=== Day 2")
   })
 }
 

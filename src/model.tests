@@ -65,6 +65,7 @@ pub fn Model.run(edit self, client: ClientId, command: Command, luck: Luck) fail
     }
     :leave | :leave_now => {
       (at, seat) = place else fail Refusal.not_seated
+      if command is :leave and @rooms[at].season is not none { fail Refusal.leave_or_leaves }
       @rooms[at].lose(seat, for_good: true)
       @send(client, "You leave the mound.\n")
     }

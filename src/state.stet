@@ -104,12 +104,22 @@ pub fn State.run(edit self, edit tx: Tx, client: ClientId, command: Command) fai
     }
   }
 
+  // **`leave` alone is refused during a season, and changes nothing.**
+  claim every mound: Name {
+    if (old self).is_playing_at(client, mound) and command is :leave {
+      identical(self, old self) and ((old self).is_dismissed(client) or fails :leave_or_leaves)
+    }
+  }
+
   if @is_dismissed(client) { return }
   match command {
     :join(keeper, mound) => @join(edit tx, client, keeper, mound)
     :come_back(mound, key) => @come_back(edit tx, client, mound, key)
     :leave | :leave_now => {
-      if not @is_seated(client) { fail Refusal.not_seated }
+      mound = @clients.at(client).mound else fail Refusal.not_seated
+
+      // `leave` is one letter from the card `leaves`.
+      if command is :leave and @games.at(mound).is_under_way() { fail Refusal.leave_or_leaves }
       @leave(edit tx, client)
       @tell(edit tx, client, "You leave the mound.\n")
     }
