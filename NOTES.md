@@ -30,6 +30,7 @@
 8. **During a season, I only give my seat up by typing `leave now` or `quit`.** No slip of one letter
    in a move or a signal does it.
 9. **A refused `leave` changes nothing,** for me or for anyone else.
+10. **A busy server stays quick and small.**
 
 ## Other rules that a player would notice
 - The mound is a bed of leaves, four layers of sand for the eggs, and up to three layers of cover.
