@@ -1,5 +1,5 @@
-// Plays whole seasons against the built server, at many mounds at once, over real sockets, and then
-// fills it with as many mounds as it holds.
+// Plays whole seasons against the built server, at many mounds at once, over real sockets. Then it
+// has 5,000 players there at once, and last fills it with as many mounds as it holds.
 // The program's path is in PROGRAM, and a free port in PORT.
 import exec
 import net
@@ -8,6 +8,7 @@ import tasks
 
 const mounds = 100
 const keepers = 4
+const crowd_size = 5_000
 const max_mounds = 5_000
 
 // Reads until `wanted` has arrived, and returns all that was read.
@@ -21,17 +22,21 @@ fn read_until(client: net.Conn, wanted: Str) -> Text {
   heard
 }
 
-// Returns the season's weather.
-fn play_season(port: net.Port, mound: Int) -> Text {
+fn seat_keepers(port: net.Port, mound: Str) -> List<net.Conn> {
   var clients = List<net.Conn>()
   for seat in 0..keepers {
     clients.push(net.connect("127.0.0.1", port))
-    clients[seat].add("join k{seat} m{mound}\n".bytes)
+    clients[seat].add("join k{seat} {mound}\n".bytes)
     _ = read_until(clients[seat], "k{seat} joins.")
   }
 
+  clients
+}
+
+// Starts a season, and plays its first days.
+fn play_days(clients: [net.Conn], days: Int) {
   clients[0].add("start\n".bytes)
-  for day in 0..24 {
+  for day in 0..days {
     for client in clients {
       _ = read_until(client, "=== Day {day + 1} of 24")
       client.add("fine\n".bytes)
@@ -42,6 +47,12 @@ fn play_season(port: net.Port, mound: Int) -> Text {
     offer = read_until(on_duty, " pass\n").cut_text("> Your move: ").1 else panic("no offer")
     on_duty.add("{offer.cut(',').0.trim()}\n".bytes)
   }
+}
+
+// Returns the season's weather.
+fn play_season(port: net.Port, mound: Int) -> Text {
+  clients = seat_keepers(port, "m{mound}")
+  play_days(clients, 24)
 
   var sky = ""
   for client in clients {
@@ -52,6 +63,24 @@ fn play_season(port: net.Port, mound: Int) -> Text {
   }
 
   sky
+}
+
+// Nobody goes until everyone has been sent day 4. Then they quit, so that no season is kept.
+fn play_in_a_crowd(port: net.Port) {
+  var crowd = List<List<net.Conn>>()
+  for mound in 0..crowd_size / keepers { crowd.push(seat_keepers(port, "c{mound}")) }
+
+  tasks.each(edit crowd, (_, clients) => {
+    play_days(clients, 3)
+    for client in clients { _ = read_until(client, "=== Day 4 of 24") }
+  })
+
+  for clients in crowd {
+    for client in clients {
+      client.add("quit\n".bytes)
+      _ = read_until(client, "Goodbye.")
+    }
+  }
 }
 
 // Starts a season alone and hangs up. Returns the command for coming back.
@@ -89,6 +118,7 @@ fn main() {
   // One pair could be alike by chance.
   if Set.of(skies).size < mounds - 1 { panic("seasons have the same weather") }
 
+  play_in_a_crowd(port)
   fill_server(port)
   if exec.stop(server, :term, 10s) is not :exited(0) { panic("the server didn't stop cleanly") }
 }
