@@ -149,6 +149,9 @@ pub fn Game.start(edit self, client: ClientId, seed: Int) fails Refusal {
   }
 
   @begin_day()
+
+  // Everyone owes a signal, or else a lone keeper owes a move.
+  prove @season is some(current) and every seat in 0..@seats.size { current.waits_for(seat) }
 }
 
 pub fn Game.look(edit self, client: ClientId) {
