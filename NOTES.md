@@ -1,5 +1,11 @@
 # Notes
 
+## Open questions
+- **May a returning keeper start the clock with a word that their stand-in gave?** Bo's stand-in has
+  signaled, ann hasn't, and bo comes back. He can't signal again, so he's a connected person waiting
+  for ann, and for now the clock starts on her. That reads rule 13 as being about birds that are still
+  playing. With no clock, ann could hold him up for ever, against rule 7.
+
 ## What must always hold
 1. **No heat comes from nowhere.** What one layer gives, its neighbor gets, in whole units. The
    mound gains or loses heat only by rot, weather, and layers added or removed.
@@ -16,6 +22,10 @@
    in a move or a signal does it.
 9. **A refused `leave` changes nothing,** for me or for anyone else.
 10. **A busy server stays quick and small.**
+11. **A bird knows no more than a player in its seat would,** and its word about its egg is always true.
+12. **A bird never signals or moves for a person who's connected.**
+13. **Birds never hold me up,** never start the clock on me, and never play on or keep a mound open
+    without people.
 
 ## Other rules that a player would notice
 - The mound is a bed of leaves, four layers of sand for the eggs, and up to three layers of cover.
@@ -34,19 +44,47 @@
   never rot away.
 - An egg never dies of heat or cold. It only fails to grow that day.
 - A signal is one of seven words: cold, cool, fine, warm, hot, rising or falling. It needn't be true.
-  A lone keeper doesn't signal.
+  A lone keeper doesn't signal, but one with a bird isn't alone.
 - Names are 1 to 12 letters or digits, and case is ignored. Nobody can join during a season.
 - A mound has no password. Whoever knows its name may sit down between seasons, and start one.
-- The clock runs only while a connected keeper is waiting for another, and starts again for the move.
+- The clock runs only while one connected person is waiting for another, and starts again for the move.
   `--patience` may be as short as one second.
-- A keeper who has left or been cut off is silent and passes, and has no seat in the next season.
+- A keeper who has left or been cut off is silent and passes, unless a bird stands in. Either way,
+  they have no seat in the next season.
 - One who was cut off can come back with the key shown at the start, which also takes the seat from
   an old connection. Leaving is final: one who typed `leave now` or `quit` can't.
 - During a season, `leave` alone is refused, whoever's turn it is and whatever they hold. Like any
   refusal, it plays no card, doesn't touch the clock, and isn't one of the ten lines that close a
   connection. At any other time, it's the same as `leave now`.
-- A season whose keepers are all cut off is kept for ten minutes. The server holds 5,000 mounds, and
-  when it's full, the one that's been deserted longest makes way. One address has no limit on mounds.
+- With no person connected, nothing is played, and a season is kept for ten minutes. A mound closes,
+  birds and all, when its last person has gone for good. The server holds 5,000 mounds, and when it's
+  full, the one that's been deserted longest makes way. One address has no limit on mounds.
 - A connection is closed after a wrong key, ten lines in a row that aren't commands, a line of over
   256 bytes, 32 KB of unsent output, or silence for 5 minutes. With a seat, that's 30 minutes, or four
   times `--patience` if that's longer, so that nobody is cut off for waiting their turn.
+
+### Birds
+- Between seasons, `bird` seats a computer keeper last, and `shoo` removes the one that sits last.
+  During a season, both are refused as `start` is. A bird is named bird1, bird2 and so on, by the lowest
+  number whose name is free. A person may have such a name, and isn't a bird for that.
+- Birds count toward the four keepers, get eggs, hands and turns by seat, and stay for the next season.
+- When a person joins a full mound that has birds, the last bird flies off first. A refused join moves
+  no bird, so nobody can join under the name of the bird that would have flown.
+- Birds signal as each day begins. Their words are in the morning's `Signals:` line, and aren't
+  announced apart.
+- A bird says `cold` under 32.0 C, `cool` from 32.0 to 32.9, `warm` from 35.1 to 36.0, and `hot` above
+  that. From 33.0 to 35.0, it says `rising` or `falling` if the egg has moved that way by 0.5 or more
+  since the morning before, and otherwise `fine`.
+- A bird on duty moves as soon as all the signals have been shown, and its move is announced like
+  anyone's. It chooses only from what `look` would show in its seat just then, and believes every signal.
+- With three birds and a first keeper who signals as they do and always passes, at least 75% of the eggs
+  hatch. If she signals the opposite, her own egg hatches at most two thirds as often.
+- During a season, `bird bo` has a bird stand in for bo, who has left or is cut off, with bo's egg, hand
+  and name. If bo still owes today's signal, it's given at once, and announced as usual. A silence or a
+  pass that's already been put down to bo stands.
+- `bird bo` is refused for any other name, or if bo has a stand-in, and between seasons as a move is.
+  A word that couldn't be a name is a mistake, as it is after `join`.
+- A stand-in ends when bo returns with the key, or the season ends, and what it did stands. If bo is cut
+  off again, someone has to ask again.
+- Whoever joins an empty mound is told to type `bird`, and the news that bo has left a season or was cut
+  off is followed by how to ask for a stand-in.
