@@ -9,7 +9,7 @@ import ./weather { Weather }
 pub const core_height = 5
 pub const max_height = 8
 pub const nights_wet = 3
-const starting_heat = 320
+pub const starting_heat = 320
 
 pub type Nights = Int where 1 <= it <= nights_wet
 
