@@ -1,6 +1,6 @@
 // Words a season for one keeper. It only has that keeper's View, so it has no secrets to spill.
 // `names` is always the keepers' names, by seat.
-import ./cards { Card, Move, Signal }
+import ./cards { Move, Signal }
 import ./egg { coolest, days_to_hatch, warmest }
 import ./heat { degrees }
 import ./mound { Fill, core_height }
@@ -141,18 +141,7 @@ fn prompt(view: View, names: [Text]) -> Text {
 
 // The moves that the keeper can make, as they're typed.
 fn choices(view: View) -> List<Text> {
-  var moves = List<Text>()
-  for card in Card.all.filter(card => view.hand.has(card)) {
-    match card {
-      :sand | :leaves => if view.fills.size < mound.max_height { moves.push(card.name) }
-      :dig => if view.fills.size > core_height { moves.push(card.name) }
-      :water => for at, fill in view.fills {
-        if fill is not :sand { moves.push("water {at + 1}") }
-      }
-    }
-  }
-
-  moves + ["pass"]
+  view.moves().map(move => if move is :water(at) { "water {at + 1}" } else { "{move}" })
 }
 
 pub fn deed(name: Str, move: Move) -> Text {

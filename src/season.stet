@@ -265,6 +265,19 @@ pub fn Season.view(self, seat: Size) -> View {
   }
 }
 
+// The moves that the keeper can make when it's their turn.
+pub fn View.moves(self) -> List<Move> {
+  var moves = List<Move>()
+  if @hand.has(:sand) and @fills.size < mound.max_height { moves.push(:sand) }
+  if @hand.has(:leaves) and @fills.size < mound.max_height { moves.push(:leaves) }
+  if @hand.has(:dig) and @fills.size > mound.core_height { moves.push(:dig) }
+  for at, fill in @fills {
+    if @hand.has(:water) and fill is not :sand { moves.push(:water(at)) }
+  }
+
+  moves + [Move.pass]
+}
+
 // What everyone learns at the end.
 pub data Report { sky: [Weather; season_days], moves: List<Move>, eggs: List<Egg>, mound: Mound }
 
