@@ -1,13 +1,19 @@
 // How a computer keeper plays. It only has its own seat's View, and remembers nothing.
-import ./cards { Signal }
+import ./cards { Move, Signal }
 import ./egg { coolest, warmest }
 import ./heat { Heat }
-import ./mound { starting_heat }
+import ./mound { Layer, Mound, starting_heat }
 import ./season { View }
+import ./weather
 
 const coolest_fine = 330
 const warmest_fine = 350
 const least_trend = 5
+
+// These two were found by trial. The aim is under the middle of the range, because a rotting bed is
+// warmer than a bird takes it to be.
+const aim = 335
+const nights_ahead = 5
 
 // ## Signals
 
@@ -24,4 +30,50 @@ fn word_for(now: Heat, before: Heat) -> Signal {
   if now > warmest_fine { return :warm }
   if now - before >= least_trend { return :rising }
   if before - now >= least_trend { :falling } else { :fine }
+}
+
+// ## Moves
+
+// Tries each move on a mound that it has imagined, and makes the one that suits all the eggs best.
+pub fn move(view: View) -> Move {
+  guess = imagine(view)
+  view.moves().min_by(option => discomfort(view, guess, option)) else panic("a keeper can pass")
+}
+
+// Takes each layer to be as warm as the nearest egg that it knows of.
+fn imagine(view: View) -> Mound {
+  var known = List<(Int, Heat)>()
+  for seat, signal in view.signals {
+    heat = if seat == view.seat { view.temperature } else { heat_meant_by(signal) else continue }
+    known.push((view.egg_layers[seat], heat))
+  }
+
+  Mound.of(List.filled_by(view.fills.size, at => {
+    (_, heat) = known.min_by(((layer, _)) => (layer - at).abs()) else panic("it has an egg")
+    Layer { fill: view.fills[at], heat }
+  }))
+}
+
+table heat_meant_by(signal: Signal?) -> Heat? {
+  :cold           => 305
+  :cool           => 325
+  :falling        => 335
+  :fine           => 340
+  :rising         => 345
+  :warm           => 355
+  :hot            => 375
+  :silent or none => none
+}
+
+// How far the eggs would be from the aim over the next nights, if nobody else did anything.
+fn discomfort(view: View, take pile: Mound, option: Move) -> Int {
+  season.work(edit pile, option, view.forecast[0]) catch _ { panic("the move is on offer") }
+  var total = 0
+  for night in 0..min(nights_ahead, weather.season_days - view.day) {
+    // The last weather that's forecast is taken to hold.
+    pile.pass_night(view.forecast[min(night, view.forecast.size - 1)])
+    total += view.egg_layers.sum(layer => (pile.layers[layer].heat - aim).abs())
+  }
+
+  total
 }

@@ -36,7 +36,12 @@ pub fn Mound.new() -> Mound {
 
   bed = Layer { fill: :dry_leaves, heat: starting_heat }
   sand = Layer { fill: :sand, heat: starting_heat }
-  layers: List<Layer> = [bed, sand, sand, sand, sand, sand]
+  Mound.of([bed, sand, sand, sand, sand, sand])
+}
+
+pub fn Mound.of(take layers: List<Layer>) -> Mound {
+  require core_height <= layers.size <= max_height
+
   Mound { layers, books: Books { start: layers.sum(layer => layer.heat) } }
 }
 

@@ -206,7 +206,7 @@ pub fn Season.play(edit self, seat: Size, move: Move) fails Refusal {
 }
 
 // A new layer has been lying in the open, so it's as warm as the day.
-fn work(edit pile: Mound, move: Move, today: Weather) fails Refusal {
+pub fn work(edit pile: Mound, move: Move, today: Weather) fails Refusal {
   match move {
     :sand => pile.add(Layer { fill: :sand, heat: today.heat })
     :leaves => pile.add(Layer { fill: :dry_leaves, heat: today.heat })
