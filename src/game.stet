@@ -1,4 +1,4 @@
-// The people at one mound, and what each is told. Nothing here waits or reaches a connection.
+// The keepers at one mound, and what each is told. Nothing here waits or reaches a connection.
 // A method that fails may have made edits, so its caller has to work on a draft.
 import sha256
 import ./cards { Move, Signal }
@@ -16,10 +16,11 @@ pub type ClientId = distinct Int
 pub data Letter { to: ClientId, text: Text }
 
 // A keeper who goes during a season leaves a seat behind, since the egg is still there. One who's
-// away was cut off, and can come back with the seat's key.
-type Presence = here(ClientId) | away | gone
+// away was cut off, and can come back with the seat's key. Only a connected person is here, so a
+// bird neither keeps a game going nor runs its clock.
+type Presence = here(ClientId) | away | gone | bird
 
-type Seat { name: Name, key: Text, presence: Presence }
+type Seat { name: Name, key: Text = "", presence: Presence }
 
 pub type Game {
   name: Name,
@@ -78,16 +79,17 @@ pub fn Game.take_letters(edit self) -> List<Letter> { replace(edit @letters, [])
 
 pub fn Game.is_under_way(self) -> Bool { @season is not none }
 
-pub fn Game.is_closed(self) -> Bool { @seats.all(seat => seat.presence is :gone) }
+pub fn Game.is_closed(self) -> Bool { @seats.all(seat => seat.presence is :gone | :bird) }
 
 // ## Coming and going
 
 pub fn Game.join(edit self, client: ClientId, name: Name, key: Str) fails Refusal {
   if @season is not none { fail Refusal.under_way }
-  if @seats.any(seat => seat.name == name) { fail Refusal.name_taken }
-  if @seats.size >= max_keepers { fail Refusal.mound_full }
+  if @has_name(name) { fail Refusal.name_taken }
+  if @seats.size >= max_keepers { @fly_off(@last_bird() else fail Refusal.mound_full) }
   @seats.push(Seat { name, key, presence: :here(client) })
-  @tell_everyone("{name} joins. {@roll_call()}\n{start_prompt}")
+  hint = if @seats.size == 1 { "Type bird to add a computer keeper.\n" } else { "" }
+  @tell_everyone("{name} joins. {@roll_call()}\n{hint}{start_prompt}")
 }
 
 pub fn Game.leave(edit self, client: ClientId) {
@@ -114,14 +116,14 @@ pub fn Game.cut_off(edit self, client: ClientId) {
 // A connection can die unnoticed, so the key also takes a seat from a client that seems to be here.
 // Returns that client.
 pub fn Game.come_back(edit self, client: ClientId, key: Str) -> ClientId? fails Refusal {
-  // **A seat is only given back for a key,** and never to one who left it.
+  // **A seat is only given back for a key,** and never if it was left or is a bird's.
   claim if succeeds {
-    any kept in old @seats { kept.key == key and kept.presence is not :gone }
+    any kept in old @seats { kept.key == key and kept.presence is not :gone | :bird }
   }
 
   seat = @seats.find_where(each_seat => sha256.constant_time_eq(each_seat.key.bytes, key.bytes))
     else fail Refusal.wrong_key
-  if @seats[seat].presence is :gone { fail Refusal.wrong_key }
+  if @seats[seat].presence is :gone | :bird { fail Refusal.wrong_key }
 
   before = replace(edit @seats[seat].presence, :here(client))
   @tell_everyone("{@seats[seat].name} is back.")
@@ -137,6 +139,35 @@ fn Game.seat_of(self, client: ClientId) -> Size {
 fn Game.is_here(self, seat: Size) -> Bool { @seats[seat].presence is :here(_) }
 
 fn Game.here_count(self) -> Size { @seats.count(seat => seat.presence is :here(_)) }
+
+fn Game.has_name(self, name: Str) -> Bool { @seats.any(seat => seat.name == name) }
+
+// ## Birds
+
+pub fn Game.add_bird(edit self) fails Refusal {
+  if @season is not none { fail Refusal.under_way }
+  if @seats.size >= max_keepers { fail Refusal.mound_full }
+  var number = 1
+  while @has_name("bird{number}") { number += 1 }
+
+  name: Name = "bird{number}"
+  @seats.push(Seat { name, presence: :bird })
+  @tell_everyone("{name} flies in. {@roll_call()}")
+}
+
+pub fn Game.shoo(edit self) fails Refusal {
+  if @season is not none { fail Refusal.under_way }
+  @fly_off(@last_bird() else fail Refusal.no_bird)
+}
+
+fn Game.last_bird(self) -> Size? { @seats.find_last_where(seat => seat.presence is :bird) }
+
+fn Game.fly_off(edit self, seat: Size) {
+  require @seats[seat].presence is :bird
+
+  name = @seats.remove(seat).name
+  @tell_everyone("{name} flies off. {@roll_call()}")
+}
 
 // ## A keeper's commands
 
@@ -219,7 +250,7 @@ fn Game.record_move(edit self, seat: Size, move: Move) fails Refusal {
   report = outcome else return @begin_day()
   @tell_everyone(chart.ending(report, @names()))
   @season = none
-  @seats.retain(each_seat => each_seat.presence is :here(_))
+  @seats.retain(each_seat => each_seat.presence is :here(_) | :bird)
   @tell_everyone("\n{@roll_call()}\n> Type start for another season.")
 }
 

@@ -92,6 +92,13 @@ test "a keeper who comes back to a deserted mound isn't left waiting for the oth
   expect game.view(1).day == 1 and game.awaited().has(1)
 }
 
+test "a bird has no key to its seat" {
+  var game = Game("gully")
+  game.join(ClientId(0), "ann", "key")
+  game.add_bird()
+  expect game.come_back(ClientId(1), "") fails :wrong_key
+}
+
 test "the layer's number in a watering isn't taken for a reading" {
   four_keepers(1).expect_private(Letter { to: ClientId(1), text: screen.deed("k0", :water(0)) })
 }

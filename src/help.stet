@@ -15,6 +15,7 @@ pub const welcome = """
 
 pub const commands = """
   join NAME MOUND    sit at a mound, which is made if it's new (1 to 4 keepers)
+  bird, shoo         add a computer keeper, or remove the last one
   start              begin a season
   cold, cool, fine, warm, hot, rising, falling
                      give your signal for the day

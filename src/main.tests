@@ -40,6 +40,7 @@ test "a newcomer can read the rules and the commands" with scenarios {
       .contains("at 32 to 36 C, and hatches if it grew on 16 of the 24 days.")
     commands = send("ann", "help")
     expect commands.starts_with("join NAME MOUND") and commands.contains("\nleave now")
+    expect commands.contains("\nbird, shoo ")
   })
 }
 
@@ -431,6 +432,69 @@ test "near misses of leave now aren't commands, and leave is enough after a seas
 
     expect send("ann", "pass\n".repeat(24)).ends_with("> Type start for another season.\n")
     expect send("ann", "leave") == "You leave the mound.\n"
+  })
+}
+
+// ## Birds
+
+const start_prompt = "> Type start once everyone is here.\n"
+const under_way = "! A season is under way at that mound.\n"
+
+test "birds fill a mound, and make way for a person" with scenarios {
+  with_server(() => {
+    _ = join("ann")
+    expect send("ann", "bird") == "bird1 flies in. At gully: ann, bird1.\n"
+    _ = send("ann", "bird")
+    expect send("ann", "bird") == "bird3 flies in. At gully: ann, bird1, bird2, bird3.\n"
+    expect send("ann", "bird") == "! That mound already has four keepers.\n"
+    expect join("bird3").ends_with("! Someone at that mound has that name.\n")
+    expect receive("ann") == ""
+
+    _ = receive("bo")
+    joined = "bo joins. At gully: ann, bird1, bird2, bo.\n{start_prompt}"
+    expect join("bo") == joined
+    expect receive("ann") == "bird3 flies off. At gully: ann, bird1, bird2.\n{joined}"
+    for heard in [send("bo", "shoo"), receive("ann")] {
+      expect heard == "bird2 flies off. At gully: ann, bird1, bo.\n"
+    }
+  })
+}
+
+test "a person named bird1 isn't a bird" with scenarios {
+  with_server(() => {
+    _ = receive("ann")
+    for line in ["bird", "shoo"] { expect send("ann", line) == not_seated }
+    expect send("ann", "join bird1 nest")
+      == "bird1 joins. At nest: bird1.\nType bird to add a computer keeper.\n{start_prompt}"
+    expect send("ann", "bird") == "bird2 flies in. At nest: bird1, bird2.\n"
+    expect send("ann", "shoo") == "bird2 flies off. At nest: bird1.\n"
+    expect send("ann", "shoo") == "! There's no bird to shoo.\n"
+  })
+}
+
+test "people and birds who come at once never make more than four" with scenarios {
+  with_server(() => {
+    _ = join("ann")
+    lines: List<Text> = ["bird\nbird\nbird", "join k1 gully", "join k2 gully"]
+    _ = simulate(
+      only: [],
+      () => tasks.map_index(3, i => send(if i == 0 { "ann" } else { "k{i}" }, lines[i])),
+    )
+    _ = receive("ann")
+    expect after(send("ann", "look"), "At gully: ")
+        .trim_suffix(".")
+        .split_text(", ")
+        .list()
+        .sorted()
+      == ["ann", "bird1", "k1", "k2"]
+  })
+}
+
+test "birds don't keep a mound open once its last person has left" with scenarios {
+  with_server(() => {
+    _ = send("ann", "join ann gully\nbird\nbird")
+    _ = send("ann", each("leave", "quit", "start\nleave now", "start\nquit"))
+    expect join("cy").contains("cy joins. At gully: cy.\n")
   })
 }
 

@@ -13,7 +13,13 @@ import ./season { Season }
 // The random values that the server drew for a command.
 pub data Luck { seed: Int? = none, key: Text? = none }
 
-type Keeper { name: Text, key: Text, client: ClientId?, has_left: Bool = false }
+type Keeper {
+  name: Text,
+  key: Text,
+  client: ClientId?,
+  has_left: Bool = false,
+  is_bird: Bool = false,
+}
 
 type Room {
   name: Text,
@@ -122,7 +128,8 @@ fn Model.catch_up(edit self) {
   }
 
   @rooms.retain(
-    room => room.minutes_deserted < 10 and room.keepers.any(keeper => not keeper.has_left)
+    room => room.minutes_deserted < 10
+      and room.keepers.any(keeper => not keeper.has_left and not keeper.is_bird)
   )
 }
 
@@ -131,14 +138,34 @@ fn Model.catch_up(edit self) {
 fn Room.join(edit self, client: ClientId, name: Str, luck: Luck) fails Refusal {
   if @season is not none { fail Refusal.under_way }
   if @names().has(name) { fail Refusal.name_taken }
-  if @keepers.size == 4 { fail Refusal.mound_full }
+  if @keepers.count(keeper => not keeper.is_bird) == 4 { fail Refusal.mound_full }
+  if @keepers.size == 4 { @shoo() }
+  was_empty = @keepers.is_empty()
   @keepers.push(Keeper { name, key: luck.key else panic("no key was drawn"), client })
-  @say("{name} joins. {@roll()}\n> Type start once everyone is here.")
+  @say("{name} joins. {@roll()}")
+  if was_empty { @say("Type bird to add a computer keeper.") }
+  @say("> Type start once everyone is here.")
+}
+
+fn Room.add_bird(edit self) fails Refusal {
+  if @season is not none { fail Refusal.under_way }
+  if @keepers.size == 4 { fail Refusal.mound_full }
+  name = ["bird1", "bird2", "bird3", "bird4"].filter(choice => not @names().has(choice))[0]
+  @keepers.push(Keeper { name, key: "", client: none, is_bird: true })
+  @say("{name} flies in. {@roll()}")
+}
+
+fn Room.shoo(edit self) fails Refusal {
+  if @season is not none { fail Refusal.under_way }
+  name = (@keepers.filter(keeper => keeper.is_bird).pop() else fail Refusal.no_bird).name
+  @keepers.retain(keeper => keeper.name != name)
+  @say("{name} flies off. {@roll()}")
 }
 
 fn Room.come_back(edit self, client: ClientId, key: Str) -> ClientId? fails Refusal {
-  seat = @keepers.find_where(keeper => keeper.key == key and not keeper.has_left)
-    else fail Refusal.wrong_key
+  seat = @keepers.find_where(
+    keeper => keeper.key == key and not keeper.has_left and not keeper.is_bird
+  ) else fail Refusal.wrong_key
   ousted = replace(edit @keepers[seat].client, client)
   @say("{@keepers[seat].name} is back.")
   @show(seat, :morning)
@@ -184,6 +211,8 @@ fn Room.act(edit self, seat: Size, action: Action, luck: Luck) fails Refusal {
       @signal(seat, word)
     }
     :play(move) => @play(seat, move)
+    :add_bird => @add_bird()
+    :shoo => @shoo()
   }
 }
 
@@ -213,7 +242,7 @@ fn Room.play(edit self, seat: Size, move: Move) fails Refusal {
   report = outcome else return @dawn()
   @say(chart.ending(report, @names()))
   @season = none
-  @keepers.retain(keeper => keeper.client is not none)
+  @keepers.retain(keeper => keeper.client is not none or keeper.is_bird)
   @say("\n{@roll()}\n> Type start for another season.")
 }
 

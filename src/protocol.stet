@@ -16,7 +16,7 @@ pub type Command =
   | at_mound(Action)
 
 // What only a seated keeper can do.
-pub type Action = start | look | signal(Signal) | play(Move)
+pub type Action = start | look | signal(Signal) | play(Move) | add_bird | shoo
 
 // Says what to type instead.
 pub data NotACommand { hint: Text }
@@ -43,6 +43,8 @@ fn parse_action(words: [Str]) -> Action fails NotACommand {
   match words {
     ["start"] => :start
     ["look"] => :look
+    ["bird"] => :add_bird
+    ["shoo"] => :shoo
     ["sand"] => :play(:sand)
     ["leaves"] => :play(:leaves)
     ["dig"] => :play(:dig)

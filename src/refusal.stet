@@ -17,5 +17,6 @@ pub table Refusal  | message: Str {
   under_way        | "A season is under way at that mound."
   alone            | "There's nobody to signal to. Just make your move."
   leave_or_leaves  | "To play the card, type leaves. To give up your seat, type leave now."
+  no_bird          | "There's no bird to shoo."
   wrong_key        | "No seat is being kept for that key. Goodbye."
 }

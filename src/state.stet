@@ -145,6 +145,8 @@ fn State.act(edit self, edit tx: Tx, client: ClientId, action: Action) fails Ref
     :look => current.look(client)
     :signal(word) => current.signal(client, word)
     :play(move) => current.play(client, move)
+    :add_bird => current.add_bird()
+    :shoo => current.shoo()
   }
 
   @settle(edit tx, mound)

@@ -164,16 +164,17 @@ fn State.undergo(edit self, event: Event) -> Refusal? {
 type Crowd {
   rng: Rng,
   mishaps: Int,  // How many of a thousand events are someone leaving or being cut off.
+  likes_birds: Bool,
   clients: List<ClientId>,
   returns: List<Command> = [],  // Each way of coming back that anyone has been told.
   minutes_idle: Size = 0,
 }
 
-fn Crowd.new(edit state: State, seed: Int, mishaps: Int) -> Crowd {
+fn Crowd.new(edit state: State, seed: Int, mishaps: Int, likes_birds: Bool = false) -> Crowd {
   var clients = List<ClientId>()
   for _ in 0..6 { clients.push(state.connect()) }
 
-  Crowd { rng: random.new(seed), mishaps, clients }
+  Crowd { rng: random.new(seed), mishaps, likes_birds, clients }
 }
 
 fn pick<T: Copy>(edit rng: Rng, choices: [T]) -> T { choices[rng.below(choices.size)] }
@@ -209,10 +210,18 @@ fn Crowd.entry(edit self) -> Command {
     return pick(edit @rng, @returns.last_items(8))
   }
 
-  :join("k{@rng.below(5)}", if @rng.below(20) == 0 { "ridge" } else { "gully" })
+  :join(@name(), if @rng.below(20) == 0 { "ridge" } else { "gully" })
+}
+
+fn Crowd.name(edit self) -> Name {
+  if @likes_birds and @rng.below(4) == 0 { "bird{1 + @rng.below(3)}" } else { "k{@rng.below(5)}" }
 }
 
 fn Crowd.action(edit self) -> Action {
+  if @likes_birds and @rng.below(3) == 0 {
+    return pick(edit @rng, [Action.add_bird, :add_bird, :add_bird, :shoo])
+  }
+
   match @rng.below(20) {
     0 => :start
     1 => :look
@@ -286,7 +295,7 @@ fn follow(edit plain: Model, event: Event, luck: Luck) -> Refusal? {
 test "every client is sent exactly what a plain version of the server would send" (seed: Int)
     with Random = Dice { rng: random.new(seed) } {
   var state = State {}, plain = Model(patience_minutes: 3)
-  var crowd = Crowd(edit state, seed, mishaps: each(3, 40))
+  var crowd = Crowd(edit state, seed, mishaps: each(3, 40), likes_birds: each(false, true))
   for _ in 0..2000 {
     event = crowd.next_event(state)
     refusal = state.undergo(event)
