@@ -37,7 +37,8 @@ fn word_for(now: Heat, before: Heat) -> Signal {
 // Tries each move on a mound that it has imagined, and makes the one that suits all the eggs best.
 pub fn move(view: View) -> Move {
   guess = imagine(view)
-  view.moves().min_by(option => discomfort(view, guess, option)) else panic("a keeper can pass")
+  view.moves().min_by(option => discomfort(view, copy guess, option))
+    else panic("a keeper can pass")
 }
 
 // Takes each layer to be as warm as the nearest egg that it knows of.

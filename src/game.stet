@@ -1,6 +1,7 @@
 // The keepers at one mound, and what each is told. Nothing here waits or reaches a connection.
 // A method that fails may have made edits, so its caller has to work on a draft.
 import sha256
+import ./bird
 import ./cards { Move, Signal }
 import ./chart
 import ./protocol { Name }
@@ -21,6 +22,8 @@ pub data Letter { to: ClientId, text: Text }
 type Presence = here(ClientId) | away | gone | bird
 
 type Seat { name: Name, key: Text = "", presence: Presence }
+
+fn Seat.has_bird(self) -> Bool { @presence is :bird }
 
 pub type Game {
   name: Name,
@@ -102,7 +105,7 @@ pub fn Game.leave(edit self, client: ClientId) {
 
   @seats[seat].presence = :gone
   @tell_everyone("{name} leaves, and the season goes on.")
-  @skip_the_absent()
+  @play_on()
 }
 
 pub fn Game.cut_off(edit self, client: ClientId) {
@@ -110,7 +113,7 @@ pub fn Game.cut_off(edit self, client: ClientId) {
   seat = @seat_of(client)
   @seats[seat].presence = :away
   @tell_everyone("{@seats[seat].name} was cut off, and may come back. The season goes on.")
-  @skip_the_absent()
+  @play_on()
 }
 
 // A connection can die unnoticed, so the key also takes a seat from a client that seems to be here.
@@ -128,7 +131,7 @@ pub fn Game.come_back(edit self, client: ClientId, key: Str) -> ClientId? fails 
   before = replace(edit @seats[seat].presence, :here(client))
   @tell_everyone("{@seats[seat].name} is back.")
   @look(client)
-  @skip_the_absent()
+  @play_on()
   if before is :here(ousted) { ousted } else { none }
 }
 
@@ -169,6 +172,15 @@ fn Game.fly_off(edit self, seat: Size) {
   @tell_everyone("{name} flies off. {@roll_call()}")
 }
 
+// These two may take a view, as main.stet claims, but all that comes of it is a word or a move.
+fn Game.birds_word(self, seat: Size) -> Signal fails nothing uses nothing {
+  bird.word((@season else panic("a season is under way")).view(seat))
+}
+
+fn Game.birds_move(self, seat: Size) -> Move fails nothing uses nothing {
+  bird.move((@season else panic("a season is under way")).view(seat))
+}
+
 // ## A keeper's commands
 
 pub fn Game.start(edit self, client: ClientId, seed: Int) fails Refusal {
@@ -194,7 +206,7 @@ pub fn Game.look(edit self, client: ClientId) {
 pub fn Game.signal(edit self, client: ClientId, word: Signal) fails Refusal {
   if @season is not none and @seats.size == 1 { fail Refusal.alone }
   @record_signal(@seat_of(client), word)
-  @skip_the_absent()
+  @play_on()
 }
 
 pub fn Game.play(edit self, client: ClientId, move: Move) fails Refusal {
@@ -204,18 +216,25 @@ pub fn Game.play(edit self, client: ClientId, move: Move) fails Refusal {
   }
 
   @record_move(@seat_of(client), move)
-  @skip_the_absent()
+  @play_on()
 }
 
 // ## The course of a day
 
 fn Game.begin_day(edit self) {
   // A lone keeper has nobody to signal to, and goes straight to the move.
-  if @seats.size == 1 and edit @season is some(current) {
-    current.signal(0, :silent) catch _ { panic("a day begins with no signals") }
+  if @seats.size == 1 { @signal_at_dawn(0, :silent) }
+  for seat in 0..@seats.size {
+    if @seats[seat].has_bird() { @signal_at_dawn(seat, @birds_word(seat)) }
   }
 
   for seat in 0..@seats.size { @show(seat, :morning) }
+}
+
+// This isn't announced, since the morning shows it.
+fn Game.signal_at_dawn(edit self, seat: Size, word: Signal) {
+  edit current = @season else panic("a season is under way")
+  current.signal(seat, word) catch _ { panic("a day begins with no signals") }
 }
 
 fn Game.record_signal(edit self, seat: Size, word: Signal) fails Refusal {
@@ -265,7 +284,8 @@ fn Game.awaited(self) -> List<Size> {
   if seats.is_empty() { [current.on_duty()] } else { seats }
 }
 
-// Stops waiting: those who owe a signal are silent, or else the keeper on duty passes.
+// Stops waiting: those who owe a signal are silent, or else the keeper on duty passes, unless
+// a bird has that seat.
 fn Game.move_on(edit self) {
   claim @stage() > (old self).stage()
 
@@ -283,13 +303,16 @@ fn Game.move_on(edit self) {
       @record_signal(seat, :silent)
     }
 
-    if late.is_empty() { @record_move(on_duty, :pass) }
+    if late.is_empty() {
+      @record_move(on_duty, if @seats[on_duty].has_bird() { @birds_move(on_duty) } else { :pass })
+    }
   } catch refusal {
-    panic("an awaited keeper can always be silent or pass: {refusal}")
+    panic("an awaited keeper can always be silent, pass or make a move on offer: {refusal}")
   }
 }
 
-fn Game.skip_the_absent(edit self) {
+// Plays for birds and the absent, until the season waits for someone who's here.
+fn Game.play_on(edit self) {
   claim not @is_stuck()
   claim @stage() >= (old self).stage()
 
@@ -343,15 +366,15 @@ pub fn Game.time_out(edit self) {
 
   @tell_everyone("Time is up.")
   @move_on()
-  @skip_the_absent()
+  @play_on()
 }
 
 // ## Telling
 
 const start_prompt = "> Type start once everyone is here."
 
-// This is the only code that may take a view, as main.stet claims. It may not fail or use a port,
-// since a refusal or a log line could carry the view elsewhere.
+// This is the only code that may take a view for a person, as main.stet claims. It may not fail or
+// use a port, since a refusal or a log line could carry the view elsewhere.
 fn Game.show(edit self, seat: Size, page: screen.Page) fails nothing uses nothing {
   // **A keeper's view goes to that keeper,** and nowhere else.
   claim identical(self, Game { ..old self, letters: @letters })

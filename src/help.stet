@@ -51,6 +51,12 @@ pub fn rules() -> Text {
     shallow ones feel the sky. Spring is wet, summer is fierce and autumn has
     frosts. The forecast is always right: act on it early.
 
+    A bird is a computer keeper. It knows only what you would in its seat, and it
+    believes your signal. Its own is always true: cold under 32.0 C, cool from 32.0
+    to 32.9, warm from 35.1 to 36.0, and hot above that. From 33.0 to 35.0, it says
+    rising or falling if its egg has moved that way by 0.5 or more since the
+    morning before, and otherwise fine.
+
     """
 }
 

@@ -8,8 +8,13 @@ import ./season
 import ./state { Shared }
 import ./talk
 
-// **Privacy.** A view is only ever taken to be sent to its own keeper.
-claim never uses season.Season.view except [game.Game.show]
+// **Privacy.** A view is only ever taken to be sent to its own keeper, or for its own bird to play
+// by.
+claim never uses season.Season.view except [
+  game.Game.show,
+  game.Game.birds_word,
+  game.Game.birds_move,
+]
 
 type Patience = Duration where it >= 1s
 

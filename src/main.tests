@@ -1,8 +1,10 @@
 // These tests run the real main on a simulated network and clock.
 import tasks
 import server/scenarios { checkpoint, close, send_sigterm, wait, write_bytes }
+import ./cards { Move }
 import ./chart
 import ./heat { Heat }
+import ./screen
 
 fn with_server(scenario: fn()) {
   scenarios.run(main, settings: ["--listen", "127.0.0.1:8090"], scenario)
@@ -36,8 +38,9 @@ test "keepers at one mound hear of each other, and not of other mounds" with sce
 
 test "a newcomer can read the rules and the commands" with scenarios {
   with_server(() => {
-    expect send("ann", "rules")
-      .contains("at 32 to 36 C, and hatches if it grew on 16 of the 24 days.")
+    rules = send("ann", "rules")
+    expect rules.contains("at 32 to 36 C, and hatches if it grew on 16 of the 24 days.")
+    expect rules.contains("cold under 32.0 C, cool from 32.0\nto 32.9, warm from 35.1 to 36.0")
     commands = send("ann", "help")
     expect commands.starts_with("join NAME MOUND") and commands.contains("\nleave now")
     expect commands.contains("\nbird, shoo ")
@@ -495,6 +498,89 @@ test "birds don't keep a mound open once its last person has left" with scenario
     _ = send("ann", "join ann gully\nbird\nbird")
     _ = send("ann", each("leave", "quit", "start\nleave now", "start\nquit"))
     expect join("cy").contains("cy joins. At gully: cy.\n")
+  })
+}
+
+const signal_prompt = "> Signal one word: cold, cool, fine, warm, hot, rising, falling\n"
+
+// Whether a line announces a move by this keeper.
+fn is_deed_of(name: Str, line: Str) -> Bool {
+  moves = [Move.sand, :leaves, :dig, :water(0), :water(6), :pass]
+  moves.any(move => screen.deed(name, move) == line)
+}
+
+test "a bird signals with the morning, and moves once the signals are shown" with scenarios {
+  with_server(() => {
+    morning = send("ann", "join ann gully\nbird\nstart")
+    expect after(morning, "\n 5 ").ends_with("YOUR EGG")
+    expect after(morning, "\n 2 ").ends_with("bird1's egg")
+    expect morning.contains("\nSignals: bird1 cool.\n") and morning.ends_with(signal_prompt)
+    expect not morning.contains("bird1 signals")
+    for line in ["bird", "shoo"] { expect send("ann", line) == under_way }
+    expect send("ann", "fine").starts_with("Signals: ann fine, bird1 cool.\n> Your move: ")
+    expect send("ann", "pass").contains("=== Day 2")
+
+    lines = send("ann", "fine").lines().map(line => "{line}")
+    expect lines[..2] == ["Signals: ann fine, bird1 cool.", "Waiting for bird1 to tend the mound."]
+    expect is_deed_of("bird1", lines[2])
+    expect lines[3..5] == ["", "=== Day 3 of 24, spring ==="]
+  })
+}
+
+test "a bird may sit first, and stays for the next season" with scenarios {
+  with_server(() => {
+    _ = send("ann", "join ann gully\nbird")
+    _ = join("bo")
+    _ = send("ann", "leave")
+    for _ in 0..2 {
+      expect send("bo", "start").ends_with("bird1 tends the mound today.\n{signal_prompt}")
+      played = send("bo", "fine\nfine\npass\n".repeat(12))
+      expect not played.contains("\n! ") and not played.contains("silent")
+      expect played.ends_with("At gully: bird1, bo.\n> Type start for another season.\n")
+    }
+  })
+}
+
+fn with_hasty_server(scenario: fn()) {
+  scenarios.run(main, settings: ["--listen", "127.0.0.1:8090", "--patience", "1s"], scenario)
+}
+
+test "birds don't start the clock, or play on while nobody's there" with scenarios {
+  with_hasty_server(() => {
+    morning = send("ann", "join ann gully\nbird\nbird\nstart")
+    wait(5s)
+    expect receive("ann") == ""
+    close("ann")
+    wait(5s)
+    back = send("ann", return_line(morning)).cut_text("ann is back.\n").1 else panic("no seat")
+    expect back.starts_with("\n=== Day 1 of 24") and morning.ends_with(back)
+  })
+}
+
+test "the clock runs between two people as it would without a bird" with scenarios {
+  with_hasty_server(() => {
+    for name in ["ann", "bo"] { _ = join(name) }
+    _ = send("ann", "bird\nstart")
+    _ = receive("bo")
+    wait(5s)
+    expect receive("ann") == "" and receive("bo") == ""
+    expect send("bo", "fine") == "bo signals fine.\n"
+
+    since = Clock.monotonic()
+    reply = write_bytes("bo", "", 5s).bytes().utf8_lossy()
+    expect reply.starts_with("Time is up.\nSignals: ann silent, bo fine, bird1 cool.\n")
+    expect 900ms <= Clock.monotonic() - since <= 2100ms
+  })
+}
+
+test "a deserted season with birds is kept for ten minutes" with scenarios {
+  with_server(() => {
+    _ = send("ann", "join ann gully\nbird\nstart")
+    close("ann")
+    wait(9m)
+    expect join("bo").ends_with(under_way)
+    wait(2m)
+    expect join("cy").contains("At gully: cy.")
   })
 }
 

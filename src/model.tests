@@ -1,6 +1,7 @@
 // A plain version of the server's seats, turns and clock, written from NOTES.md, for state.tests to
-// compare it with. It shares the season and the wording of its pages, which have their own checks,
-// but nothing of game.stet or state.stet.
+// compare it with. It shares the season, the wording of its pages and a bird's choice of move,
+// which have their own checks, but nothing of game.stet or state.stet.
+import ./bird
 import ./cards { Move, Signal }
 import ./chart
 import ./game { ClientId }
@@ -25,6 +26,7 @@ type Room {
   name: Text,
   keepers: List<Keeper> = [],
   season: Season? = none,
+  mornings: List<List<Int>> = [],  // Each egg's temperature, on each morning of this season.
   minutes_waited: Int = 0,
   minutes_deserted: Int = 0,
   said: List<(ClientId, Text)> = [],
@@ -195,6 +197,7 @@ fn Room.act(edit self, seat: Size, action: Action, luck: Luck) fails Refusal {
     :start => {
       if @season is not none { fail Refusal.under_way }
       @season = Season(@keepers.size, luck.seed else panic("no seed was drawn"))
+      @mornings = []
       @say("{@keepers[seat].name} starts the season.")
       for each_seat, keeper in copy @keepers {
         @whisper(
@@ -217,8 +220,28 @@ fn Room.act(edit self, seat: Size, action: Action, luck: Luck) fails Refusal {
 }
 
 fn Room.dawn(edit self) fails Refusal {
-  if @keepers.size == 1 and edit @season is some(current) { current.signal(0, :silent) }
+  edit current = @season else panic("there's a season")
+  @mornings.push(List.filled_by(@keepers.size, seat => Int(current.view(seat).temperature)))
+  if @keepers.size == 1 { current.signal(0, :silent) }
+  for seat, keeper in @keepers {
+    if keeper.is_bird { current.signal(seat, true_word(@mornings, seat)) }
+  }
+
   for seat in 0..@keepers.size { @show(seat, :morning) }
+}
+
+fn true_word(mornings: [List<Int>], seat: Size) -> Signal {
+  readings = mornings.last_items(2).map(morning => morning[seat])
+  now = readings[readings.size - 1]
+  match now {
+    0..=319 => :cold
+    320..=329 => :cool
+    330..=350 if now >= readings[0] + 5 => :rising
+    330..=350 if now <= readings[0] - 5 => :falling
+    330..=350 => :fine
+    351..=360 => :warm
+    else => :hot
+  }
 }
 
 fn Room.signal(edit self, seat: Size, word: Signal) fails Refusal {
@@ -230,7 +253,9 @@ fn Room.signal(edit self, seat: Size, word: Signal) fails Refusal {
   }
 
   @minutes_waited = 0
+  view = current.view(current.on_duty())
   for each_seat in 0..@keepers.size { @show(each_seat, :signals) }
+  if @keepers[view.seat].is_bird { @play(view.seat, bird.move(view)) }
 }
 
 fn Room.play(edit self, seat: Size, move: Move) fails Refusal {

@@ -28,6 +28,18 @@ test "a full server makes room by dropping the game that's been deserted longest
   expect state.games.has("first") and not state.games.has("second")
 }
 
+test "a deserted game makes way even if it has birds" {
+  var state = State {}, tx = Tx.for_test()
+  ann = state.connect()
+  for command in [Command.join("ann", "gully"), :at_mound(:add_bird), :at_mound(:start)] {
+    state.run(edit tx, ann, command)
+  }
+
+  state.disconnect(edit tx, ann)
+  state.drop_longest_deserted()
+  expect not state.games.has("gully")
+}
+
 test "a client that doesn't read is dismissed before its outbox grows large" {
   var state = State {}, tx = Tx.for_test()
   client = state.play_alone(edit tx, "gully")
