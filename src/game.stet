@@ -19,11 +19,11 @@ pub data Letter { to: ClientId, text: Text }
 // A keeper who goes during a season leaves a seat behind, since the egg is still there. One who's
 // away was cut off, and can come back with the seat's key. Only a connected person is here, so a
 // bird neither keeps a game going nor runs its clock.
-type Presence = here(ClientId) | away | gone | bird
+type Presence = here(ClientId) | away(has_stand_in: Bool) | gone(has_stand_in: Bool) | bird
 
 type Seat { name: Name, key: Text = "", presence: Presence }
 
-fn Seat.has_bird(self) -> Bool { @presence is :bird }
+fn Seat.has_bird(self) -> Bool { @presence is :bird | :away(true) | :gone(true) }
 
 pub type Game {
   name: Name,
@@ -82,7 +82,7 @@ pub fn Game.take_letters(edit self) -> List<Letter> { replace(edit @letters, [])
 
 pub fn Game.is_under_way(self) -> Bool { @season is not none }
 
-pub fn Game.is_closed(self) -> Bool { @seats.all(seat => seat.presence is :gone | :bird) }
+pub fn Game.is_closed(self) -> Bool { @seats.all(seat => seat.presence is :gone(_) | :bird) }
 
 // ## Coming and going
 
@@ -103,16 +103,19 @@ pub fn Game.leave(edit self, client: ClientId) {
     return @tell_everyone("{name} leaves. {@roll_call()}")
   }
 
-  @seats[seat].presence = :gone
-  @tell_everyone("{name} leaves, and the season goes on.")
+  @seats[seat].presence = :gone(false)
+  @tell_everyone("{name} leaves, and the season goes on.\n{stand_in_hint(name)}")
   @play_on()
 }
 
 pub fn Game.cut_off(edit self, client: ClientId) {
   if @season is none { return @leave(client) }
   seat = @seat_of(client)
-  @seats[seat].presence = :away
-  @tell_everyone("{@seats[seat].name} was cut off, and may come back. The season goes on.")
+  name = @seats[seat].name
+  @seats[seat].presence = :away(false)
+  @tell_everyone(
+    "{name} was cut off, and may come back. The season goes on.\n{stand_in_hint(name)}"
+  )
   @play_on()
 }
 
@@ -121,12 +124,12 @@ pub fn Game.cut_off(edit self, client: ClientId) {
 pub fn Game.come_back(edit self, client: ClientId, key: Str) -> ClientId? fails Refusal {
   // **A seat is only given back for a key,** and never if it was left or is a bird's.
   claim if succeeds {
-    any kept in old @seats { kept.key == key and kept.presence is not :gone | :bird }
+    any kept in old @seats { kept.key == key and kept.presence is not :gone(_) | :bird }
   }
 
   seat = @seats.find_where(each_seat => sha256.constant_time_eq(each_seat.key.bytes, key.bytes))
     else fail Refusal.wrong_key
-  if @seats[seat].presence is :gone | :bird { fail Refusal.wrong_key }
+  if @seats[seat].presence is :gone(_) | :bird { fail Refusal.wrong_key }
 
   before = replace(edit @seats[seat].presence, :here(client))
   @tell_everyone("{@seats[seat].name} is back.")
@@ -161,6 +164,23 @@ pub fn Game.add_bird(edit self) fails Refusal {
 pub fn Game.shoo(edit self) fails Refusal {
   if @season is not none { fail Refusal.under_way }
   @fly_off(@last_bird() else fail Refusal.no_bird)
+}
+
+pub fn Game.stand_in(edit self, name: Str) fails Refusal {
+  if @season is none { fail Refusal.no_season }
+  seat = @seats.find_where(each_seat => each_seat.name == name) else fail Refusal.needs_no_bird
+  @seats[seat].presence = match @seats[seat].presence {
+    :away(false) => :away(true)
+    :gone(false) => :gone(true)
+    else => fail Refusal.needs_no_bird
+  }
+
+  @tell_everyone("A bird stands in for {name}.")
+  if @season is some(current) and current.yet_to_signal().has(seat) {
+    @record_signal(seat, @birds_word(seat))
+  }
+
+  @play_on()
 }
 
 fn Game.last_bird(self) -> Size? { @seats.find_last_where(seat => seat.presence is :bird) }
@@ -360,7 +380,7 @@ pub fn Game.time_out(edit self) {
   claim if (old self).keeps_someone_waiting() { @stage() > (old self).stage() }
 
   if @here_count() == 0 {
-    for edit seat in @seats { seat.presence = :gone }
+    for edit seat in @seats { seat.presence = :gone(false) }
     return
   }
 
@@ -372,6 +392,8 @@ pub fn Game.time_out(edit self) {
 // ## Telling
 
 const start_prompt = "> Type start once everyone is here."
+
+fn stand_in_hint(name: Str) -> Text { "Type bird {name} for a stand-in." }
 
 // This is the only code that may take a view for a person, as main.stet claims. It may not fail or
 // use a port, since a refusal or a log line could carry the view elsewhere.

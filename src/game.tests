@@ -10,6 +10,7 @@ type Step =
   | cut_off(Who)
   | come_back(Who)
   | leave(Who)
+  | stand_in(Who)
   | time_out
   | finish_day
 
@@ -36,6 +37,7 @@ fn Game.take_step(edit self, step: Step) fails Refusal {
     :cut_off(who) => if @has(who) { @cut_off(ClientId(who)) }
     :come_back(who) => if not @has(who) { _ = @come_back(ClientId(who), "key{who}") }
     :leave(who) => if @has(who) { @leave(ClientId(who)) }
+    :stand_in(who) => if @here_count() > 0 { @stand_in("k{who}") }
     :time_out => if @is_anyone_waiting() { @time_out() }
     :finish_day => for _ in 0..2 {
       if @season is not none and @here_count() > 0 { @time_out() }

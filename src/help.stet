@@ -25,6 +25,7 @@ pub const commands = """
   pass               leave the mound alone, and draw a new hand
   look               show the day again
   return MOUND KEY   take your seat again after being cut off
+  bird NAME          have a bird stand in for a keeper who has left or is cut off
   leave now, quit    give up your seat for good, or do that and disconnect
   rules, help        explain the game, or show this list
 

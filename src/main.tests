@@ -43,7 +43,7 @@ test "a newcomer can read the rules and the commands" with scenarios {
     expect rules.contains("cold under 32.0 C, cool from 32.0\nto 32.9, warm from 35.1 to 36.0")
     commands = send("ann", "help")
     expect commands.starts_with("join NAME MOUND") and commands.contains("\nleave now")
-    expect commands.contains("\nbird, shoo ")
+    expect commands.contains("\nbird, shoo ") and commands.contains("\nbird NAME ")
   })
 }
 
@@ -263,6 +263,9 @@ test "a refused move changes nothing, and nobody else hears of it" with scenario
 
 // ## Coming back
 
+const bo_cut_off =
+  "bo was cut off, and may come back. The season goes on.\nType bird bo for a stand-in.\n"
+
 // The command that a keeper was given at the start.
 fn return_line(first_morning: Str) -> Text {
   first_morning.lines().first_where(line => line.starts_with("  return ")) else panic("no key")
@@ -274,7 +277,7 @@ test "a keeper who's cut off comes back to the same egg and hand" with scenarios
     expect return_line(mornings[0]) != return_line(mornings[1])
     before = send("bo", "look")
     close("bo")
-    expect receive("ann") == "bo was cut off, and may come back. The season goes on.\n"
+    expect receive("ann") == bo_cut_off
 
     expect send("bo again", return_line(mornings[1])).ends_with("bo is back.\n{before}")
     expect send("bo again", "hot") == "bo signals hot.\n"
@@ -408,7 +411,7 @@ test "leave now gives up a seat for good" with scenarios {
     line = reach_anns_move()
     expect send("ann", "  LEAVE   Now ") == "You leave the mound.\n"
     expect receive("bo").starts_with(
-      "ann leaves, and the season goes on.\n"
+      "ann leaves, and the season goes on.\nType bird ann for a stand-in.\n"
         + "ann leaves the mound alone, and draws a new hand.\n\n=== Day 2"
     )
     expect send("ann", line) == "! No seat is being kept for that key. Goodbye.\n"
@@ -466,12 +469,13 @@ test "birds fill a mound, and make way for a person" with scenarios {
 test "a person named bird1 isn't a bird" with scenarios {
   with_server(() => {
     _ = receive("ann")
-    for line in ["bird", "shoo"] { expect send("ann", line) == not_seated }
+    for line in ["bird", "bird bo", "shoo"] { expect send("ann", line) == not_seated }
     expect send("ann", "join bird1 nest")
       == "bird1 joins. At nest: bird1.\nType bird to add a computer keeper.\n{start_prompt}"
     expect send("ann", "bird") == "bird2 flies in. At nest: bird1, bird2.\n"
     expect send("ann", "shoo") == "bird2 flies off. At nest: bird1.\n"
     expect send("ann", "shoo") == "! There's no bird to shoo.\n"
+    expect send("ann", "bird bird1") == "! No season is under way. Type start to begin one.\n"
   })
 }
 
@@ -581,6 +585,95 @@ test "a deserted season with birds is kept for ten minutes" with scenarios {
     expect join("bo").ends_with(under_way)
     wait(2m)
     expect join("cy").contains("At gully: cy.")
+  })
+}
+
+// ## Standing in
+
+const needs_no_bird = "! Nobody of that name needs a stand-in.\n"
+
+test "a bird stands in for a keeper until they return" with scenarios {
+  with_server(() => {
+    line = return_line(start_with(["ann", "bo"])[1])
+    close("bo")
+    expect receive("ann") == bo_cut_off
+    expect send("ann", "bird bo") == "A bird stands in for bo.\nbo signals cool.\n"
+    for name in ["bo", "ann", "zed"] { expect send("ann", "bird {name}") == needs_no_bird }
+    expect send("ann", "fine\npass").contains("=== Day 2")
+    day_two = send("ann", "fine")
+    expect is_deed_of("bo", day_two.lines()[2]) and day_two.contains("=== Day 3")
+
+    expect send("bo again", line).ends_with("\nSignals: bo cool.\nWaiting for the other signals.\n")
+    expect send("bo again", "fine") == "! You've had your one word for today.\n"
+    expect send("ann", "fine\npass").contains("=== Day 4")
+    expect send("ann", "fine") == "ann signals fine.\n"
+    expect send("bo again", "hot").contains("\nSignals: ann fine, bo hot.\n> Your move: ")
+    expect receive("ann") == "Signals: ann fine, bo hot.\nWaiting for bo to tend the mound.\n"
+    expect send("bo again", "pass").contains("=== Day 5")
+  })
+}
+
+test "a stand-in plays out the season for one who left, and then has no seat" with scenarios {
+  with_server(() => {
+    for name in ["ann", "bo"] { _ = join(name) }
+    _ = send("ann", "bird\nstart")
+    line = return_line(receive("bo"))
+    _ = send("bo", "leave now")
+    expect receive("ann") == "bo leaves, and the season goes on.\nType bird bo for a stand-in.\n"
+    expect send("ann", "bird bird1") == needs_no_bird
+    expect send("ann", "bird bo").starts_with("A bird stands in for bo.\n")
+    expect send("bo", line) == "! No seat is being kept for that key. Goodbye.\n"
+
+    played = send("ann", "fine\npass\nfine\nfine\n".repeat(8))
+    expect not played.contains("\n! ") and not played.contains("silent")
+    for name in ["ann", "bo", "bird1"] { expect played.contains("\n{name}'s egg, in layer ") }
+    expect played.ends_with("\nAt gully: ann, bird1.\n> Type start for another season.\n")
+    _ = send("ann", "leave")
+    expect join("cy").contains("cy joins. At gully: cy.\n")
+  })
+}
+
+test "a stand-in leaves a word that's been given, and isn't there after a return" with scenarios {
+  with_server(() => {
+    line = return_line(start_with(["ann", "bo"])[1])
+    _ = send("bo", "hot")
+    close("bo")
+    _ = receive("ann")
+    expect send("ann", "bird bo") == "A bird stands in for bo.\n"
+    _ = send("bo again", line)
+    close("bo again")
+    expect receive("ann") == "bo is back.\n{bo_cut_off}"
+    expect send("ann", "fine").starts_with("Signals: ann fine, bo hot.\n")
+    expect send("ann", "pass\nfine").contains("\nSignals: ann fine, bo silent.\n")
+  })
+}
+
+test "a stand-in doesn't start the clock, but its keeper's return does" with scenarios {
+  with_hasty_server(() => {
+    line = return_line(start_with(["ann", "bo"])[1])
+    close("bo")
+    _ = receive("ann")
+    _ = send("ann", "bird bo")
+    wait(5s)
+    expect receive("ann") == ""
+    _ = send("bo again", line)
+    wait(2s)
+    expect receive("ann").starts_with("bo is back.\nTime is up.\nSignals: ann silent, bo cool.\n")
+  })
+}
+
+test "two requests for a stand-in race with its keeper's return" with scenarios {
+  with_server(() => {
+    line = return_line(start_with(["ann", "bo", "cy"])[1])
+    close("bo")
+    for name in ["ann", "cy"] { _ = receive(name) }
+    sent: List<(Text, Text)> = [("ann", "bird bo"), ("cy", "bird bo"), ("bo again", line)]
+    replies = simulate(only: [], () => tasks.map(sent, ((name, typed)) => send(name, typed)))
+    heard = replies[0] + receive("ann")
+    stand_ins = heard.count("A bird stands in for bo.\nbo signals cool.\n")
+    expect stand_ins <= 1 and replies.count(reply => reply.contains(needs_no_bird)) == 2 - stand_ins
+    expect not (heard.cut_text("bo is back.").1 else panic("bo has no seat")).contains("bo ")
+    expect send("bo again", "hot").contains("bo signals hot.") == (stand_ins == 0)
   })
 }
 

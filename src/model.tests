@@ -20,7 +20,10 @@ type Keeper {
   client: ClientId?,
   has_left: Bool = false,
   is_bird: Bool = false,
+  has_stand_in: Bool = false,
 }
+
+fn Keeper.is_computer(self) -> Bool { @is_bird or @has_stand_in }
 
 type Room {
   name: Text,
@@ -164,11 +167,21 @@ fn Room.shoo(edit self) fails Refusal {
   @say("{name} flies off. {@roll()}")
 }
 
+fn Room.stand_in(edit self, name: Str) fails Refusal {
+  view = (@season else fail Refusal.no_season).view(0)
+  seat = @names().find(name) else fail Refusal.needs_no_bird
+  if @present().has(seat) or @keepers[seat].is_computer() { fail Refusal.needs_no_bird }
+  @keepers[seat].has_stand_in = true
+  @say("A bird stands in for {name}.")
+  if view.signals[seat] is none { @signal(seat, true_word(@mornings, seat)) }
+}
+
 fn Room.come_back(edit self, client: ClientId, key: Str) -> ClientId? fails Refusal {
   seat = @keepers.find_where(
     keeper => keeper.key == key and not keeper.has_left and not keeper.is_bird
   ) else fail Refusal.wrong_key
   ousted = replace(edit @keepers[seat].client, client)
+  @keepers[seat].has_stand_in = false
   @say("{@keepers[seat].name} is back.")
   @show(seat, :morning)
   ousted
@@ -190,6 +203,7 @@ fn Room.lose(edit self, seat: Size, for_good: Bool) {
       "{name} was cut off, and may come back. The season goes on."
     }
   )
+  @say("Type bird {name} for a stand-in.")
 }
 
 fn Room.act(edit self, seat: Size, action: Action, luck: Luck) fails Refusal {
@@ -216,6 +230,7 @@ fn Room.act(edit self, seat: Size, action: Action, luck: Luck) fails Refusal {
     :play(move) => @play(seat, move)
     :add_bird => @add_bird()
     :shoo => @shoo()
+    :stand_in(name) => @stand_in(name)
   }
 }
 
@@ -224,7 +239,7 @@ fn Room.dawn(edit self) fails Refusal {
   @mornings.push(List.filled_by(@keepers.size, seat => Int(current.view(seat).temperature)))
   if @keepers.size == 1 { current.signal(0, :silent) }
   for seat, keeper in @keepers {
-    if keeper.is_bird { current.signal(seat, true_word(@mornings, seat)) }
+    if keeper.is_computer() { current.signal(seat, true_word(@mornings, seat)) }
   }
 
   for seat in 0..@keepers.size { @show(seat, :morning) }
@@ -255,7 +270,7 @@ fn Room.signal(edit self, seat: Size, word: Signal) fails Refusal {
   @minutes_waited = 0
   view = current.view(current.on_duty())
   for each_seat in 0..@keepers.size { @show(each_seat, :signals) }
-  if @keepers[view.seat].is_bird { @play(view.seat, bird.move(view)) }
+  if @keepers[view.seat].is_computer() { @play(view.seat, bird.move(view)) }
 }
 
 fn Room.play(edit self, seat: Size, move: Move) fails Refusal {

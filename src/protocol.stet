@@ -16,7 +16,7 @@ pub type Command =
   | at_mound(Action)
 
 // What only a seated keeper can do.
-pub type Action = start | look | signal(Signal) | play(Move) | add_bird | shoo
+pub type Action = start | look | signal(Signal) | play(Move) | add_bird | shoo | stand_in(Name)
 
 // Says what to type instead.
 pub data NotACommand { hint: Text }
@@ -44,6 +44,7 @@ fn parse_action(words: [Str]) -> Action fails NotACommand {
     ["start"] => :start
     ["look"] => :look
     ["bird"] => :add_bird
+    ["bird", keeper] => :stand_in(parse_name(keeper))
     ["shoo"] => :shoo
     ["sand"] => :play(:sand)
     ["leaves"] => :play(:leaves)

@@ -8,6 +8,7 @@ test "a name is short and plain" {
   name = each("abcdefghijklm", "a:b", "zoë", "a\u{1b}b")
   expect parse("join {name} gully") fails NotACommand { .. }
   expect parse("join ann {name}") fails NotACommand { .. }
+  expect parse("bird {name}") fails NotACommand { .. }
 }
 
 test parse {
@@ -15,6 +16,7 @@ test parse {
   "leaves"    => :at_mound(:play(:leaves))
   "dig"       => :at_mound(:play(:dig))
   "pass"      => :at_mound(:play(:pass))
+  "Bird Bo"   => :at_mound(:stand_in("bo"))
   "leave"     => :leave
   "leave now" => :leave_now
   "quit"      => :quit

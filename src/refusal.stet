@@ -18,5 +18,6 @@ pub table Refusal  | message: Str {
   alone            | "There's nobody to signal to. Just make your move."
   leave_or_leaves  | "To play the card, type leaves. To give up your seat, type leave now."
   no_bird          | "There's no bird to shoo."
+  needs_no_bird    | "Nobody of that name needs a stand-in."
   wrong_key        | "No seat is being kept for that key. Goodbye."
 }

@@ -147,6 +147,7 @@ fn State.act(edit self, edit tx: Tx, client: ClientId, action: Action) fails Ref
     :play(move) => current.play(client, move)
     :add_bird => current.add_bird()
     :shoo => current.shoo()
+    :stand_in(keeper) => current.stand_in(keeper)
   }
 
   @settle(edit tx, mound)

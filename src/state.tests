@@ -231,7 +231,8 @@ fn Crowd.name(edit self) -> Name {
 
 fn Crowd.action(edit self) -> Action {
   if @likes_birds and @rng.below(3) == 0 {
-    return pick(edit @rng, [Action.add_bird, :add_bird, :add_bird, :shoo])
+    name = @name()
+    return pick(edit @rng, [Action.add_bird, :add_bird, :add_bird, :shoo, :stand_in(name)])
   }
 
   match @rng.below(20) {
