@@ -58,6 +58,20 @@ spec fn Game.keeps_someone_waiting(self) -> Bool {
     and any at, seat in @seats { seat.presence is :here(_) and not current.waits_for(at) }
 }
 
+spec fn Game.is_same_day_as(self, before: Game) -> Bool {
+  @seats == before.seats
+    and if before.season is some(was) { @season is some(now) and now.day() == was.day() }
+}
+
+// Whether each person who's here owes a signal just if they did before.
+spec fn Game.people_owe_as_in(self, before: Game) -> Bool {
+  if before.season is some(was) {
+    @season is some(now) and every at, seat in @seats {
+      if seat.presence is :here(_) { now.owes_signal(at) == was.owes_signal(at) }
+    }
+  }
+}
+
 pub spec fn Game.has_keeper(self, client: ClientId) -> Bool {
   any seat in @seats { seat.presence == :here(client) }
 }
@@ -213,8 +227,10 @@ pub fn Game.start(edit self, client: ClientId, seed: Int) fails Refusal {
 
   @begin_day()
 
-  // Everyone owes a signal, or else a lone keeper owes a move.
-  prove @season is some(current) and every seat in 0..@seats.size { current.waits_for(seat) }
+  // Every person owes a signal, or else a lone keeper owes a move.
+  prove @season is some(current) and every at, seat in @seats {
+    if seat.presence is :here(_) { current.waits_for(at) }
+  }
 }
 
 pub fn Game.look(edit self, client: ClientId) {
@@ -242,9 +258,17 @@ pub fn Game.play(edit self, client: ClientId, move: Move) fails Refusal {
 // ## The course of a day
 
 fn Game.begin_day(edit self) {
+  claim @is_same_day_as(old self)
+
+  // **No bird speaks for a person at dawn.**
+  claim if @seats.size > 1 { @people_owe_as_in(old self) }
+
   // A lone keeper has nobody to signal to, and goes straight to the move.
   if @seats.size == 1 { @signal_at_dawn(0, :silent) }
   for seat in 0..@seats.size {
+    invariant @is_same_day_as(old self)
+    invariant if @seats.size > 1 { @people_owe_as_in(old self) }
+
     if @seats[seat].has_bird() { @signal_at_dawn(seat, @birds_word(seat)) }
   }
 
@@ -253,6 +277,14 @@ fn Game.begin_day(edit self) {
 
 // This isn't announced, since the morning shows it.
 fn Game.signal_at_dawn(edit self, seat: Size, word: Signal) {
+  claim @seats == old @seats
+  claim old @season is some(was)
+    and @season is some(now)
+    and now.day() == was.day()
+    and every other: Int {
+      now.owes_signal(other) == (other != seat and was.owes_signal(other))
+    }
+
   edit current = @season else panic("a season is under way")
   current.signal(seat, word) catch _ { panic("a day begins with no signals") }
 }
