@@ -1,9 +1,9 @@
 // How a computer keeper plays. It only has its own seat's View, and remembers nothing.
 import ./cards { Move, Signal }
-import ./egg { coolest, warmest }
+import ./egg { Egg, coolest, warmest }
 import ./heat { Heat }
 import ./mound { Layer, Mound, starting_heat }
-import ./season { View }
+import ./season { Season, View }
 import ./weather
 
 const coolest_fine = 330
@@ -18,6 +18,24 @@ const nights_ahead = 5
 // ## Signals
 
 pub fn word(view: View) -> Signal {
+  // **A bird's word is true.**
+  spec now = view.temperature
+  spec mornings = [320] + view.egg.history
+  spec change = now - mornings[max(mornings.size - 2, 0)]
+  claim match result {
+    :cold => now < 320
+    :cool => 320 <= now <= 329
+    :warm => 351 <= now <= 360
+    :hot => now > 360
+    :rising => 330 <= now <= 350 and change >= 5
+    :falling => 330 <= now <= 350 and change <= -5
+    :fine => 330 <= now <= 350 and -5 < change < 5
+    :silent => false
+  }
+
+  // It raises the alarm whenever its egg is out of range, and never otherwise.
+  claim (result is :cold | :hot) == not egg.is_in_range(now)
+
   // The history ends with this morning's reading, and leaves out the first morning's.
   history = view.egg.history
   word_for(view.temperature, history.get(history.size - 2) else starting_heat)
@@ -36,6 +54,8 @@ fn word_for(now: Heat, before: Heat) -> Signal {
 
 // Tries each move on a mound that it has imagined, and makes the one that suits all the eggs best.
 pub fn move(view: View) -> Move {
+  claim view.offers(result)
+
   guess = imagine(view)
   view.moves().min_by(option => discomfort(view, copy guess, option))
     else panic("a keeper can pass")
@@ -77,4 +97,24 @@ fn discomfort(view: View, take pile: Mound, option: Move) -> Int {
   }
 
   total
+}
+
+// ## What a bird can't do
+
+// **A bird's move is never refused.**
+pub proof fn move_is_allowed(current: Season) {
+  require not current.is_over(), current.yet_to_signal().is_empty()
+
+  claim if move(current.view(current.on_duty())) returns chosen {
+    current.allows(current.on_duty(), chosen)
+  }
+}
+
+// **A bird has no better memory than `look`.** A view has the egg's whole past, and a morning only
+// shows the end of it.
+pub proof fn past_is_ignored(view: View, other: Egg) {
+  claim move(View { ..view, egg: other }) == move(view)
+  claim if other.history.last_items(2) == view.egg.history.last_items(2) {
+    word(View { ..view, egg: other }) == word(view)
+  }
 }

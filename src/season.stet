@@ -95,7 +95,7 @@ pub fn Season.signal(edit self, seat: Size, signal: Signal) fails Refusal {
 }
 
 // Whether a keeper may make a move. It doesn't look at any heat, so a refusal gives none away.
-spec fn Season.allows(self, seat: Size, move: Move) -> Bool {
+pub spec fn Season.allows(self, seat: Size, move: Move) -> Bool {
   layers = @mound.layers
   @moves.size < season_days
     and seat == @moves.size % @eggs.size
@@ -265,8 +265,20 @@ pub fn Season.view(self, seat: Size) -> View {
   }
 }
 
+pub spec fn View.offers(self, move: Move) -> Bool {
+  match move {
+    :sand => @hand.has(:sand) and @fills.size < 8
+    :leaves => @hand.has(:leaves) and @fills.size < 8
+    :dig => @hand.has(:dig) and @fills.size > 5
+    :water(at) => @hand.has(:water) and 0 <= at < @fills.size and @fills[at] is not :sand
+    :pass => true
+  }
+}
+
 // The moves that the keeper can make when it's their turn.
 pub fn View.moves(self) -> List<Move> {
+  claim every move in result { @offers(move) }
+
   var moves = List<Move>()
   if @hand.has(:sand) and @fills.size < mound.max_height { moves.push(:sand) }
   if @hand.has(:leaves) and @fills.size < mound.max_height { moves.push(:leaves) }
