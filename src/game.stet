@@ -96,7 +96,12 @@ pub fn Game.take_letters(edit self) -> List<Letter> { replace(edit @letters, [])
 
 pub fn Game.is_under_way(self) -> Bool { @season is not none }
 
-pub fn Game.is_closed(self) -> Bool { @seats.all(seat => seat.presence is :gone(_) | :bird) }
+pub fn Game.is_closed(self) -> Bool {
+  // **Only a person who's here, or may come back, keeps a mound open.**
+  claim result == not any seat in @seats { seat.presence is :here(_) | :away(_) }
+
+  @seats.all(seat => seat.presence is :gone(_) | :bird)
+}
 
 // ## Coming and going
 
@@ -181,6 +186,11 @@ pub fn Game.shoo(edit self) fails Refusal {
 }
 
 pub fn Game.stand_in(edit self, name: Str) fails Refusal {
+  // **No stand-in speaks for a person who's here.**
+  claim before Game.record_signal(game, seat, word) {
+    word is :silent or game.seats[seat].presence is not :here(_)
+  }
+
   if @season is none { fail Refusal.no_season }
   seat = @seats.find_where(each_seat => each_seat.name == name) else fail Refusal.needs_no_bird
   @seats[seat].presence = match @seats[seat].presence {
@@ -208,10 +218,17 @@ fn Game.fly_off(edit self, seat: Size) {
 
 // These two may take a view, as main.stet claims, but all that comes of it is a word or a move.
 fn Game.birds_word(self, seat: Size) -> Signal fails nothing uses nothing {
+  // **A bird never looks from the seat of a person who's connected.**
+  proved require seat < @seats.size and @seats[seat].presence is not :here(_)
+  claim if @season is some(current) { result == bird.word(current.view(seat)) }
+
   bird.word((@season else panic("a season is under way")).view(seat))
 }
 
 fn Game.birds_move(self, seat: Size) -> Move fails nothing uses nothing {
+  proved require seat < @seats.size and @seats[seat].presence is not :here(_)
+  claim if @season is some(current) { result == bird.move(current.view(seat)) }
+
   bird.move((@season else panic("a season is under way")).view(seat))
 }
 
@@ -341,6 +358,12 @@ fn Game.awaited(self) -> List<Size> {
 fn Game.move_on(edit self) {
   claim @stage() > (old self).stage()
 
+  // **No bird plays for a person who's here,** even once their time is up.
+  claim before Game.record_signal(_, _, word) { word is :silent }
+  claim before Game.record_move(game, seat, move) {
+    move is :pass or game.seats[seat].presence is not :here(_)
+  }
+
   current = @season else panic("a season is under way")
   (late, on_duty) = (current.yet_to_signal(), current.on_duty())
   {
@@ -368,6 +391,10 @@ fn Game.play_on(edit self) {
   claim not @is_stuck()
   claim @stage() >= (old self).stage()
 
+  // **Nothing is played without people, or while the season waits for one who's here.**
+  claim before Game.move_on(game) { game.is_stuck() }
+  claim if not (old self).is_stuck() { identical(self, old self) }
+
   while @season is not none and @here_count() > 0 and not @awaited().any(seat => @is_here(seat)) {
     @move_on()
   }
@@ -384,6 +411,17 @@ pub fn Game.note_time(edit self, now: MonotonicTime) {
 
   @waiting_since = if @is_anyone_waiting() { @waiting_since else now } else { none }
   @deserted_since = if @here_count() == 0 { @deserted_since else now } else { none }
+}
+
+// **Birds never start the clock.** If it runs, one connected person is waiting for another.
+pub proof fn only_people_are_timed(game: Game) {
+  require game.keeps_someone_waiting(), not game.is_stuck()
+
+  claim game.season is some(current) and any late, seat in game.seats {
+    seat.presence is :here(_)
+      and current.waits_for(late)
+      and any other, waiter in game.seats { other != late and waiter.presence is :here(_) }
+  }
 }
 
 fn Game.is_anyone_waiting(self) -> Bool {
