@@ -186,9 +186,13 @@ pub fn Game.shoo(edit self) fails Refusal {
 }
 
 pub fn Game.stand_in(edit self, name: Str) fails Refusal {
-  // **No stand-in speaks for a person who's here.**
+  // **Calling a stand-in costs no person who's here their word or their move.**
   claim before Game.record_signal(game, seat, word) {
     word is :silent or game.seats[seat].presence is not :here(_)
+  }
+
+  claim if succeeds and not (old self).is_stuck() {
+    @people_owe_as_in(old self) and @season?.day() == (old @season)?.day()
   }
 
   if @season is none { fail Refusal.no_season }
