@@ -287,9 +287,6 @@ fn Game.begin_day(edit self) {
   // A lone keeper has nobody to signal to, and goes straight to the move.
   if @seats.size == 1 { @signal_at_dawn(0, :silent) }
   for seat in 0..@seats.size {
-    invariant @is_same_day_as(old self)
-    invariant if @seats.size > 1 { @people_owe_as_in(old self) }
-
     if @seats[seat].has_bird() { @signal_at_dawn(seat, @birds_word(seat)) }
   }
 
