@@ -1,10 +1,10 @@
 # Notes
 
 ## Open questions
-- **May a returning keeper start the clock with a word that their stand-in gave?** Bo's stand-in has
-  signaled, ann hasn't, and bo comes back. He can't signal again, so he's a connected person waiting
-  for ann, and for now the clock starts on her. That reads rule 13 as being about birds that are still
-  playing. With no clock, ann could hold him up for ever, against rule 7.
+- **Should `chart bo` show me bo's egg while the season is under way?** The ticket for charts doesn't
+  rule it out, but a chart gives each day's temperature to the degree, which rule 4 keeps secret until
+  the end. So for now, during a season, I can only chart my own egg. Anyone else's, even a bird's or
+  that of a keeper who has left, gets `! Until the season ends, you can only chart your own egg.`
 
 ## What must always hold
 1. **No heat comes from nowhere.** What one layer gives, its neighbor gets, in whole units. The
@@ -26,6 +26,9 @@
 12. **A bird never signals or moves for a person who's connected.**
 13. **Birds never hold me up,** never start the clock on me, and never play on or keep a mound open
     without people.
+14. **A chart shows what that egg really went through,** day by day, just as the ending does.
+15. **Asking for a chart changes nothing in the game.** It costs no word or move, and never starts,
+    stops or resets the clock.
 
 ## Other rules that a player would notice
 - The mound is a bed of leaves, four layers of sand for the eggs, and up to three layers of cover.
@@ -49,6 +52,8 @@
 - A mound has no password. Whoever knows its name may sit down between seasons, and start one.
 - The clock runs only while one connected person is waiting for another, and starts again for the move.
   `--patience` may be as short as one second.
+- One who returns after their stand-in has signaled is a connected person waiting, so the clock starts
+  on any other connected person who still owes a signal.
 - A keeper who has left or been cut off is silent and passes, unless a bird stands in. Either way,
   they have no seat in the next season.
 - One who was cut off can come back with the key shown at the start, which also takes the seat from
@@ -88,3 +93,17 @@
   off again, someone has to ask again.
 - Whoever joins an empty mound is told to type `bird`, and the news that bo has left a season or was cut
   off is followed by how to ask for a stand-in.
+
+### Charts
+- `chart bo` asks for the chart of bo's egg, and `chart` alone is the same as giving my own name. A
+  bird's name works like any other. Only the one who asks is sent anything.
+- The answer is that egg's chart as the ending draws it, an empty line, and the ending's `sky`, `move`
+  and `day` rows with their two lines of key. No prompt follows.
+- During a season, my chart covers the days that have ended, and every row stops there. Another
+  keeper's egg is refused, by rule 4.
+- Between seasons, charts are of the last season at that mound, by the names that played it, whoever has
+  come or gone since. They're kept until the next season starts or the mound closes.
+- Before a mound's first season, and on day 1 of any, every name gets `! There's nothing to chart yet.`
+  Otherwise, one that has no egg in the season charted gets `! Nobody of that name has an egg to chart.`
+- Without a seat, `chart` is refused as `look` is. A word that couldn't be a name is a mistake, as it is
+  after `bird`.
