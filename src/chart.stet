@@ -1,20 +1,26 @@
-// Words the end of a season: a chart of what each egg went through, and the hatchlings.
+// Words the chart of what an egg went through, and the end of a season, which has every egg's chart
+// and the hatchlings.
 import ./cards { Move }
 import ./egg { Egg, coolest, days_to_hatch, warmest }
 import ./heat { Heat, degrees }
 import ./mound { Mound }
-import ./season { Report }
-import ./weather { Weather, season_days }
+import ./season { Past, Report }
+import ./weather { Weather }
 
 // `names` is the keepers' names, by seat.
 pub fn ending(report: Report, names: [Text]) -> Text {
   var parts: List<Text> = ["\n=== The season is over ==="]
   for seat, each_egg in report.eggs { parts.push(egg_chart(each_egg, names[seat])) }
 
-  parts.push(diary(report))
+  parts.push(diary(report.sky, report.moves))
   parts.push(accounts(report.mound))
   parts.push(hatchlings(report.eggs, names))
   parts.join("\n\n")
+}
+
+// The answer to `chart`, for the egg of the keeper with this name.
+pub fn draw(past: Past, name: Str) -> Text {
+  "{egg_chart(past.egg, name)}\n\n{diary(past.sky, past.moves)}"
 }
 
 // Every row has the same columns, so that a move can be followed down to the eggs.
@@ -22,7 +28,7 @@ fn row(label: Str, cells: [Text]) -> Text {
   "{label.pad_start(4)} |{cells.map(cell => cell.pad_start(3)).join("")}".trim_end()
 }
 
-fn day_row() -> Text { row("day", List.filled_by(season_days, day => "{day + 1}")) }
+fn day_row(days: Size) -> Text { row("day", List.filled_by(days, day => "{day + 1}")) }
 
 // ## An egg's chart
 
@@ -55,7 +61,7 @@ fn egg_chart(charted: Egg, name: Str) -> Text {
     lines.push(row("{degree} C", levels.map(at => if at == degree { "{mark}" } else { "{blank}" })))
   }
 
-  lines.push(day_row())
+  lines.push(day_row(levels.size))
   lines.join("\n")
 }
 
@@ -79,11 +85,11 @@ fn move_mark(move: Move) -> Text {
   }
 }
 
-fn diary(report: Report) -> Text {
+fn diary(sky: [Weather], moves: [Move]) -> Text {
   [
-    row("sky", report.sky.map(sky => "{sky_mark(sky)}")),
-    row("move", report.moves.map(move => move_mark(move))),
-    day_row(),
+    row("sky", sky.map(today => "{sky_mark(today)}")),
+    row("move", moves.map(move => move_mark(move))),
+    day_row(moves.size),
     "fr frost, ra rain, cl cloud, su sun, SC scorcher",
     "+s sand, +l leaves, - dig, w1 water layer 1",
   ].join("\n")

@@ -1,5 +1,6 @@
 import random
 import ./season { Season }
+import ./weather { season_days }
 
 // An egg in layer 2, after some sunny days over a bed that was watered each time it dried.
 fn overheated_egg(days: Size) -> Egg {
@@ -64,10 +65,37 @@ test "the diary has each day's weather and move in that day's column" {
 
   first_moves: List<Move> = [:sand, :leaves, :dig, :pass, :water(0), :water(7)]
   moves = first_moves + List<Move>.filled(17, :pass) + [Move.dig]
-  expect diary(Report { sky, moves, eggs: [], mound: Mound.new() }) == """
+  expect diary(sky, moves) == """
      sky | fr ra cl su SC su su su su su su su su su su su su su su su su su su su
     move | +s +l  -    w1 w8                                                     -
      day |  1  2  3  4  5  6  7  8  9 10 11 12 13 14 15 16 17 18 19 20 21 22 23 24
+    fr frost, ra rain, cl cloud, su sun, SC scorcher
+    +s sand, +l leaves, - dig, w1 water layer 1
+    """
+}
+
+test "a chart that's drawn during a season stops with the last day that has ended" {
+  var seed = 0
+  while Season(1, seed).view(0).forecast[..2] != [:cloud, :rain] { seed += 1 }
+
+  var game = Season(1, seed)
+  for _ in 0..2 {
+    game.signal(0, :silent)
+    game.play(0, :pass)
+  }
+
+  expect draw(game.past(0), "ann") == """
+    ann's egg, in layer 4 (O grew, x didn't)
+    36 C |  .  .
+    35 C |  .  .
+    34 C |  .  .
+    33 C |  .  .
+    32 C |  O  O
+     day |  1  2
+
+     sky | cl ra
+    move |
+     day |  1  2
     fr frost, ra rain, cl cloud, su sun, SC scorcher
     +s sand, +l leaves, - dig, w1 water layer 1
     """
@@ -114,7 +142,7 @@ test "each keeper's name is on their own egg's chart and hatchling" (seed: Int) 
     expect text.contains("{picture}  {names[seat]}'s egg grew on {each_egg.growth} day")
   }
 
-  expect text.contains("\n\n{diary(report)}\n\n{accounts(report.mound)}\n\n")
+  expect text.contains("\n\n{diary(report.sky, report.moves)}\n\n{accounts(report.mound)}\n\n")
   expect text.ends_with(
     "\nHatched: {eggs.count(each_egg => each_egg.growth >= 16)} of {eggs.size}."
   )

@@ -14,7 +14,8 @@ import ./weather { Weather, season_days }
 pub const max_keepers = 4
 pub const forecast_days = 3
 
-// The fields are private because most of them are secret. Only `view` and `report` give them out.
+// The fields are private because most of them are secret. Only `view`, `past` and `report` give
+// them out.
 pub type Season {
   sky: [Weather; season_days],
   deck: Deck,
@@ -288,6 +289,16 @@ pub fn View.moves(self) -> List<Move> {
   }
 
   moves + [Move.pass]
+}
+
+// What one egg has been through, with the weather and the move of each day that has ended.
+pub data Past { egg: Egg, sky: List<Weather>, moves: List<Move> }
+
+// Until the season ends, this is only for the keeper in that seat.
+pub fn Season.past(self, seat: Size) -> Past {
+  require seat < @eggs.size
+
+  Past { egg: @eggs[seat], sky: @sky[..@day()], moves: @moves }
 }
 
 // What everyone learns at the end.
