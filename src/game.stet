@@ -276,6 +276,21 @@ pub fn Game.play(edit self, client: ClientId, move: Move) fails Refusal {
   @play_on()
 }
 
+// ## Charts
+
+// The chart of the egg with this name, or else the client's own. It's for that client alone.
+pub fn Game.chart_for(self, client: ClientId, keeper: Name?) -> Text fails Refusal uses nothing {
+  seat = @seat_of(client)
+  name = keeper else @seats[seat].name
+  current = @season else fail Refusal.nothing_to_chart
+  if current.day() == 0 { fail Refusal.nothing_to_chart }
+  if not @has_name(name) { fail Refusal.no_such_egg }
+
+  // A chart tells an egg's temperatures, which are its keeper's secret until the season ends.
+  if name != @seats[seat].name { fail Refusal.not_your_egg }
+  chart.draw(current.past(seat), name)
+}
+
 // ## The course of a day
 
 fn Game.begin_day(edit self) {

@@ -24,6 +24,7 @@ pub const commands = """
   water N            play that card, to wet the leaves in layer N
   pass               leave the mound alone, and draw a new hand
   look               show the day again
+  chart, chart NAME  chart your egg, or anyone's once the season is over
   return MOUND KEY   take your seat again after being cut off
   bird NAME          have a bird stand in for a keeper who has left or is cut off
   leave now, quit    give up your seat for good, or do that and disconnect

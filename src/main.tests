@@ -44,6 +44,7 @@ test "a newcomer can read the rules and the commands" with scenarios {
     commands = send("ann", "help")
     expect commands.starts_with("join NAME MOUND") and commands.contains("\nleave now")
     expect commands.contains("\nbird, shoo ") and commands.contains("\nbird NAME ")
+    expect commands.contains("\nchart, chart NAME ")
   })
 }
 
@@ -674,6 +675,160 @@ test "two requests for a stand-in race with its keeper's return" with scenarios 
     expect stand_ins <= 1 and replies.count(reply => reply.contains(needs_no_bird)) == 2 - stand_ins
     expect not (heard.cut_text("bo is back.").1 else panic("bo has no seat")).contains("bo ")
     expect send("bo again", "hot").contains("bo signals hot.") == (stand_ins == 0)
+  })
+}
+
+// ## Charts
+
+const nothing_to_chart = "! There's nothing to chart yet.\n"
+const no_such_egg = "! Nobody of that name has an egg to chart.\n"
+const not_your_egg = "! Until the season ends, you can only chart your own egg.\n"
+
+test "a chart needs a seat, and a day that has ended" with scenarios {
+  with_server(() => {
+    _ = receive("ann")
+    for line in ["chart", "chart bo"] { expect send("ann", line) == not_seated }
+    for step in ["join ann gully", "start"] {
+      _ = send("ann", step)
+      for line in ["chart", "chart zed"] { expect send("ann", line) == nothing_to_chart }
+    }
+
+    expect send("ann", "chart b-o") == "! A name is 1 to 12 letters or digits.\n"
+  })
+}
+
+test "a lone keeper's chart has the days that have ended, and no prompt" with scenarios {
+  with_server(() => {
+    while forecast_in(start_with(["ann"])[0])[..2] != ["cl", "ra"] { _ = send("ann", "leave now") }
+
+    _ = send("ann", "pass\npass")
+    for line in ["chart", "CHART Ann"] {
+      expect send("ann", line) == """
+        ann's egg, in layer 4 (O grew, x didn't)
+        36 C |  .  .
+        35 C |  .  .
+        34 C |  .  .
+        33 C |  .  .
+        32 C |  O  O
+         day |  1  2
+
+         sky | cl ra
+        move |
+         day |  1  2
+        fr frost, ra rain, cl cloud, su sun, SC scorcher
+        +s sand, +l leaves, - dig, w1 water layer 1
+
+        """
+    }
+  })
+}
+
+// The keepers, who are the only people there, all signal, and the one on duty passes. Returns what
+// the first of them was sent.
+fn pass_days(names: [Str], days: Int, birds: Size = 0) -> Text {
+  var heard = ""
+  for day in 0..days {
+    on_duty = names.get(day % (names.size + birds))
+    for name in names {
+      reply = send(name, "fine")
+      if name == names[0] { heard.add(reply) }
+    }
+
+    if on_duty is some(name) {
+      reply = send(name, "pass")
+      if name == names[0] { heard.add(reply) }
+    }
+  }
+
+  for name in names[1..] { _ = receive(name) }
+  heard + receive(names[0])
+}
+
+test "a chart goes to the asker alone, costs no word, and outlasts a connection" with scenarios {
+  with_server(() => {
+    line = return_line(start_with(["ann", "bo"])[1])
+    _ = pass_days(["ann", "bo"], 4)
+    drawn = send("bo", "chart")
+    expect drawn.starts_with("bo's egg, in layer 2 (O grew, x didn't)\n")
+    expect drawn.contains("\n32 C |  O  O  O  O\n")
+    expect after(drawn, " sky |").words().count() == 4
+    expect receive("ann") == ""
+    expect send("bo", "hot") == "bo signals hot.\n"
+
+    close("bo")
+    _ = send("bo again", line)
+    expect send("bo again", "chart") == drawn
+  })
+}
+
+test "during a season, nobody can chart another's egg, whoever is playing it" with scenarios {
+  with_server(() => {
+    for name in ["ann", "bo"] { _ = join(name) }
+    _ = send("ann", "bird\nstart")
+    expect send("ann", "chart bo") == nothing_to_chart
+    _ = pass_days(["ann", "bo"], each(1, 23), birds: 1)
+    expect send("bo", "chart ann") == not_your_egg
+    expect send("ann", "chart bird1") == not_your_egg
+    expect send("ann", "chart zed") == no_such_egg
+    expect send("ann", "chart bo") == not_your_egg and receive("bo") == ""
+
+    if each(true, false) { close("bo") } else { _ = send("bo", "leave now") }
+    _ = receive("ann")
+    expect send("ann", "chart bo") == not_your_egg
+    _ = send("ann", "bird bo")
+    expect send("ann", "chart bo") == not_your_egg
+  })
+}
+
+test "keepers who all ask for charts as the day ends each get just their own" with scenarios {
+  with_server(() => {
+    names: List<Str> = ["ann", "bo", "cy", "di"]
+    _ = start_with(names)
+    _ = pass_days(names, 1)
+    for name in names { _ = send(name, "fine") }
+    heard = simulate(
+      only: [],
+      () => tasks.map(names, name => send(name, "chart\npass\nchart") + receive(name)),
+    )
+    for seat, text in heard {
+      expect text.count("'s egg, in layer") == 2
+        and text.count("{names[seat]}'s egg, in layer") == 2
+      expect text.count("=== Day 3") == 1
+
+      // Each chart is all of one day or all of the next, as the mornings that came before it say.
+      (before, since) = text.cut_text("=== Day 3")
+      expect before.count(" day |") == before.count(" day |  1\n")
+      expect since is some(rest) and rest.count(" day |") == rest.count(" day |  1  2\n")
+    }
+  })
+}
+
+// At ridge, another ann is just as late, and types nothing.
+test "asking for charts doesn't stop or reset the clock" with scenarios {
+  scenarios.run(main, settings: ["--listen", "127.0.0.1:8090", "--patience", "3s"], () => {
+    _ = start_with(["ann", "bo"])
+    _ = pass_days(["ann", "bo"], 1)
+    _ = send("quiet ann", "join ann ridge")
+    _ = send("other bo", "join bo ridge\nstart")
+    (at_gully, at_ridge, _) = tasks.all(
+      () => signal_and_wait("bo"),
+      () => signal_and_wait("other bo"),
+      () => for _ in 0..10 {
+        expect send("ann", "chart").count("ann's egg, in layer 5") == 1  // Other news arrives too.
+        _ = tasks.sleep(400ms)  // A reply takes another 100 ms to be seen.
+      },
+    )
+    expect at_gully == at_ridge
+  })
+}
+
+test "asking for a chart doesn't start the clock" with scenarios {
+  with_server(() => {
+    _ = start_with(["ann", "bo"])
+    _ = pass_days(["ann", "bo"], 1)
+    _ = send("bo", "chart")
+    wait(10m)
+    expect receive("ann") == "" and receive("bo") == ""
   })
 }
 

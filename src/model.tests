@@ -6,10 +6,11 @@ import ./cards { Move, Signal }
 import ./chart
 import ./game { ClientId }
 import ./help
-import ./protocol { Action, Command }
+import ./protocol { Action, Command, Name }
 import ./refusal { Refusal }
 import ./screen
-import ./season { Season }
+import ./season { Past, Season }
+import ./weather { Weather }
 
 // The random values that the server drew for a command.
 pub data Luck { seed: Int? = none, key: Text? = none }
@@ -30,6 +31,8 @@ type Room {
   keepers: List<Keeper> = [],
   season: Season? = none,
   mornings: List<List<Int>> = [],  // Each egg's temperature, on each morning of this season.
+  sky: List<Weather> = [],         // The weather of each day of this season that has ended.
+  moves: List<Move> = [],
   minutes_waited: Int = 0,
   minutes_deserted: Int = 0,
   said: List<(ClientId, Text)> = [],
@@ -87,6 +90,10 @@ pub fn Model.run(edit self, client: ClientId, command: Command, luck: Luck) fail
     }
     :help => @send(client, help.commands)
     :rules => @send(client, help.rules())
+    :chart(name) => {
+      (at, seat) = place else fail Refusal.not_seated
+      @rooms[at].chart(seat, name)
+    }
     :at_mound(action) => {
       (at, seat) = place else fail Refusal.not_seated
       @rooms[at].act(seat, action, luck)
@@ -212,6 +219,8 @@ fn Room.act(edit self, seat: Size, action: Action, luck: Luck) fails Refusal {
       if @season is not none { fail Refusal.under_way }
       @season = Season(@keepers.size, luck.seed else panic("no seed was drawn"))
       @mornings = []
+      @sky = []
+      @moves = []
       @say("{@keepers[seat].name} starts the season.")
       for each_seat, keeper in copy @keepers {
         @whisper(
@@ -275,8 +284,11 @@ fn Room.signal(edit self, seat: Size, word: Signal) fails Refusal {
 
 fn Room.play(edit self, seat: Size, move: Move) fails Refusal {
   edit current = @season else fail Refusal.no_season
+  today = current.view(seat).forecast[0]
   current.play(seat, move)
   outcome = current.report()
+  @sky.push(today)
+  @moves.push(move)
   @minutes_waited = 0
   @say(screen.deed(@keepers[seat].name, move))
   report = outcome else return @dawn()
@@ -284,6 +296,15 @@ fn Room.play(edit self, seat: Size, move: Move) fails Refusal {
   @season = none
   @keepers.retain(keeper => keeper.client is not none or keeper.is_bird)
   @say("\n{@roll()}\n> Type start for another season.")
+}
+
+fn Room.chart(edit self, seat: Size, asked: Name?) fails Refusal {
+  name = if asked is some(given) { "{given}" } else { @keepers[seat].name }
+  current = @season else fail Refusal.nothing_to_chart
+  if @moves.is_empty() { fail Refusal.nothing_to_chart }
+  owner = @names().find(name) else fail Refusal.no_such_egg
+  if owner != seat { fail Refusal.not_your_egg }
+  @whisper(seat, chart.draw(Past { egg: current.view(seat).egg, sky: @sky, moves: @moves }, name))
 }
 
 // ## Waiting

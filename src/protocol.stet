@@ -13,9 +13,10 @@ pub type Command =
   | quit
   | help
   | rules
+  | chart(keeper: Name?)
   | at_mound(Action)
 
-// What only a seated keeper can do.
+// What a seated keeper can do in their game.
 pub type Action = start | look | signal(Signal) | play(Move) | add_bird | shoo | stand_in(Name)
 
 // Says what to type instead.
@@ -35,6 +36,8 @@ pub fn parse(line: [u8]) -> Command fails NotACommand {
     ["quit"] => :quit
     ["help"] => :help
     ["rules"] => :rules
+    ["chart"] => :chart(none)
+    ["chart", keeper] => :chart(parse_name(keeper))
     else => :at_mound(parse_action(words))
   }
 }

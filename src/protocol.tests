@@ -9,6 +9,7 @@ test "a name is short and plain" {
   expect parse("join {name} gully") fails NotACommand { .. }
   expect parse("join ann {name}") fails NotACommand { .. }
   expect parse("bird {name}") fails NotACommand { .. }
+  expect parse("chart {name}") fails NotACommand { .. }
 }
 
 test parse {
@@ -17,6 +18,8 @@ test parse {
   "dig"       => :at_mound(:play(:dig))
   "pass"      => :at_mound(:play(:pass))
   "Bird Bo"   => :at_mound(:stand_in("bo"))
+  "chart"     => :chart(none)
+  "CHART Ann" => :chart("ann")
   "leave"     => :leave
   "leave now" => :leave_now
   "quit"      => :quit

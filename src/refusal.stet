@@ -19,5 +19,8 @@ pub table Refusal  | message: Str {
   leave_or_leaves  | "To play the card, type leaves. To give up your seat, type leave now."
   no_bird          | "There's no bird to shoo."
   needs_no_bird    | "Nobody of that name needs a stand-in."
+  nothing_to_chart | "There's nothing to chart yet."
+  no_such_egg      | "Nobody of that name has an egg to chart."
+  not_your_egg     | "Until the season ends, you can only chart your own egg."
   wrong_key        | "No seat is being kept for that key. Goodbye."
 }

@@ -129,8 +129,15 @@ pub fn State.run(edit self, edit tx: Tx, client: ClientId, command: Command) fai
     }
     :help => @tell(edit tx, client, help.commands)
     :rules => @tell(edit tx, client, help.rules())
+    :chart(keeper) => @send_chart(edit tx, client, keeper)
     :at_mound(action) => @act(edit tx, client, action)
   }
+}
+
+// This only reads the game, so there's nothing to settle.
+fn State.send_chart(edit self, edit tx: Tx, client: ClientId, keeper: Name?) fails Refusal {
+  mound = @clients.at(client).mound else fail Refusal.not_seated
+  @tell(edit tx, client, "{@games.at(mound).chart_for(client, keeper)}\n")
 }
 
 fn State.act(edit self, edit tx: Tx, client: ClientId, action: Action) fails Refusal {

@@ -209,6 +209,10 @@ fn Crowd.next_event(edit self, state: State) -> Event {
     return pick(edit @rng, [drop, drop, leaving, :says(client, :quit)])
   }
 
+  if @rng.below(20) == 0 {
+    return :says(client, :chart(if @rng.below(3) == 0 { none } else { @name() }))
+  }
+
   // Now and then, a client says what's only meant for one who has a seat, or who has none.
   is_confused = @rng.below(50) == 0
   :says(
