@@ -109,6 +109,14 @@ pub fn cells_of(line: Str) -> List<Text> {
   List.filled_by(24, day => "{padded[6 + 3 * day..9 + 3 * day].trim()}")
 }
 
+// A keeper's chart in an ending, and then its rows of sky and moves.
+pub fn cut_from(text: Str, name: Str) -> Text {
+  starts = ["{name}'s egg, in layer ", " sky |"]
+  parts = text.split_text("\n\n").filter(part => starts.any(start => part.starts_with(start)))
+  expect parts.size == 2
+  parts.join("\n\n")
+}
+
 // Finds the keeper's name in an ending, and checks all that's said of their egg.
 pub fn expect_egg_shown(text: Str, name: Str, layer_number: Int, history: [Heat]) {
   title = "{name}'s egg, in layer {layer_number} (O grew, x didn't)\n"

@@ -7,7 +7,7 @@ import ./chart
 import ./protocol { Name }
 import ./refusal { Refusal }
 import ./screen
-import ./season { Season, max_keepers }
+import ./season { Report, Season, max_keepers }
 
 const max_time_deserted = 10m
 
@@ -25,10 +25,14 @@ type Seat { name: Name, key: Text = "", presence: Presence }
 
 fn Seat.has_bird(self) -> Bool { @presence is :bird | :away(true) | :gone(true) }
 
+// A season that has ended. It has its own list of names, since the seats may have changed hands.
+type LastSeason { report: Report, names: List<Text> }
+
 pub type Game {
   name: Name,
   seats: List<Seat> = [],
   season: Season? = none,
+  last_season: Frozen<LastSeason>? = none,  // Frozen, since each change copies the game.
   letters: List<Letter> = [],
   waiting_since: MonotonicTime? = none,  // When a keeper began to wait for the others.
   pub readonly deserted_since: MonotonicTime? = none,
@@ -241,6 +245,7 @@ fn Game.birds_move(self, seat: Size) -> Move fails nothing uses nothing {
 pub fn Game.start(edit self, client: ClientId, seed: Int) fails Refusal {
   if @season is not none { fail Refusal.under_way }
   @season = Season(@seats.size, seed)
+  @last_season = none
   @tell_everyone("{@seats[@seat_of(client)].name} starts the season.")
   for seat in 0..@seats.size {
     @tell(seat, "If you're cut off, connect again and type:\n  return {@name} {@seats[seat].key}")
@@ -282,6 +287,10 @@ pub fn Game.play(edit self, client: ClientId, move: Move) fails Refusal {
 pub fn Game.chart_for(self, client: ClientId, keeper: Name?) -> Text fails Refusal uses nothing {
   seat = @seat_of(client)
   name = keeper else @seats[seat].name
+  if @last_season is some(last) {
+    return chart.draw(last.report.past(last.names.find(name) else fail Refusal.no_such_egg), name)
+  }
+
   current = @season else fail Refusal.nothing_to_chart
   if current.day() == 0 { fail Refusal.nothing_to_chart }
   if not @has_name(name) { fail Refusal.no_such_egg }
@@ -354,6 +363,7 @@ fn Game.record_move(edit self, seat: Size, move: Move) fails Refusal {
   report = outcome else return @begin_day()
   @tell_everyone(chart.ending(report, @names()))
   @season = none
+  @last_season = Frozen.of(LastSeason { report, names: @names() })
   @seats.retain(each_seat => each_seat.presence is :here(_) | :bird)
   @tell_everyone("\n{@roll_call()}\n> Type start for another season.")
 }

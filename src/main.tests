@@ -780,6 +780,75 @@ test "during a season, nobody can chart another's egg, whoever is playing it" wi
   })
 }
 
+// Ann, bo and bird1 play a season to its end. Returns the answer to `chart` for each of their eggs,
+// as the ending has it.
+fn play_for_charts() -> List<Text> {
+  for name in ["ann", "bo"] { _ = join(name) }
+  _ = send("ann", "bird\nstart")
+  ending = pass_days(["ann", "bo"], 24, birds: 1)
+  ["ann", "bo", "bird1"].map(name => "{chart.cut_from(ending, name)}\n")
+}
+
+test "between seasons, charts are the last ending's, whoever has come or gone" with scenarios {
+  with_server(() => {
+    charts = play_for_charts()
+    expect ["chart", "chart bo", "chart bird1"].map(line => send("ann", line)) == charts
+    expect receive("bo") == ""
+
+    _ = send("bo", "leave")
+    _ = send("ann", "shoo")
+    _ = join("cy")
+    expect ["chart ann", "chart bo", "chart bird1"].map(line => send("cy", line)) == charts
+    for line in ["chart", "chart zed"] { expect send("cy", line) == no_such_egg }
+
+    // A chart goes by the name, and not by the connection or the seat.
+    _ = send("di", "join bo gully")
+    expect send("di", "chart") == charts[1]
+  })
+}
+
+test "a keeper who left during the season has a chart once it's over" with scenarios {
+  with_server(() => {
+    _ = start_with(["ann", "bo"])
+    _ = send("ann", "leave now")
+    ending = send("bo", "fine\n" + "fine\npass\nfine\n".repeat(11) + "fine\npass")
+    for name in ["ann", "bo"] {
+      expect send("bo", "chart {name}") == "{chart.cut_from(ending, name)}\n"
+    }
+  })
+}
+
+test "charts are dropped when the next season starts" with scenarios {
+  with_server(() => {
+    _ = play_for_charts()
+    _ = send("bo", "leave")
+    _ = send("ann", "shoo")
+    _ = join("cy")
+    _ = send("ann", "start")
+    for line in ["chart", "chart bo"] { expect send("ann", line) == nothing_to_chart }
+
+    _ = pass_days(["ann", "cy"], 1)
+    expect send("ann", "chart").count("\n day |  1\n") == 2
+    expect send("ann", "chart bo") == no_such_egg
+
+    for name in ["cy", "ann"] { _ = send(name, "leave now") }
+    _ = join("di")
+    expect send("di", "chart ann") == nothing_to_chart
+  })
+}
+
+test "charts are dropped when the mound closes, and other mounds never have them" with scenarios {
+  with_server(() => {
+    _ = play_for_charts()
+    _ = send("cy", "join cy ridge")
+    expect send("cy", "chart ann") == nothing_to_chart
+
+    for name in ["ann", "bo"] { _ = send(name, "leave") }
+    _ = join("di")
+    expect send("di", "chart ann") == nothing_to_chart
+  })
+}
+
 test "keepers who all ask for charts as the day ends each get just their own" with scenarios {
   with_server(() => {
     names: List<Str> = ["ann", "bo", "cy", "di"]

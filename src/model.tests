@@ -33,6 +33,7 @@ type Room {
   mornings: List<List<Int>> = [],  // Each egg's temperature, on each morning of this season.
   sky: List<Weather> = [],         // The weather of each day of this season that has ended.
   moves: List<Move> = [],
+  charts: Map<Text, Text> = Map(),  // By name, as they were cut from the last ending.
   minutes_waited: Int = 0,
   minutes_deserted: Int = 0,
   said: List<(ClientId, Text)> = [],
@@ -292,7 +293,9 @@ fn Room.play(edit self, seat: Size, move: Move) fails Refusal {
   @minutes_waited = 0
   @say(screen.deed(@keepers[seat].name, move))
   report = outcome else return @dawn()
-  @say(chart.ending(report, @names()))
+  ending = chart.ending(report, @names())
+  @say(ending)
+  @charts = Map.of(@names(), name => (name, chart.cut_from(ending, name)))
   @season = none
   @keepers.retain(keeper => keeper.client is not none or keeper.is_bird)
   @say("\n{@roll()}\n> Type start for another season.")
@@ -300,8 +303,8 @@ fn Room.play(edit self, seat: Size, move: Move) fails Refusal {
 
 fn Room.chart(edit self, seat: Size, asked: Name?) fails Refusal {
   name = if asked is some(given) { "{given}" } else { @keepers[seat].name }
-  current = @season else fail Refusal.nothing_to_chart
   if @moves.is_empty() { fail Refusal.nothing_to_chart }
+  current = @season else return @whisper(seat, @charts.get(name) else fail Refusal.no_such_egg)
   owner = @names().find(name) else fail Refusal.no_such_egg
   if owner != seat { fail Refusal.not_your_egg }
   @whisper(seat, chart.draw(Past { egg: current.view(seat).egg, sky: @sky, moves: @moves }, name))

@@ -316,3 +316,9 @@ pub fn Season.report(self) -> Report? {
   if not @is_over() { return none }
   Report { sky: @sky, moves: @moves, eggs: @eggs, mound: @mound }
 }
+
+pub fn Report.past(self, seat: Size) -> Past {
+  require seat < @eggs.size
+
+  Past { egg: @eggs[seat], sky: @sky[..], moves: @moves }
+}
