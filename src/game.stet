@@ -37,6 +37,9 @@ pub type Game {
   waiting_since: MonotonicTime? = none,  // When a keeper began to wait for the others.
   pub readonly deserted_since: MonotonicTime? = none,
 }
+  // No old season is kept while another is under way.
+  claim @season is none or @last_season is none
+
   // **Going away holds nobody up.**
   claim every pub method {
     if succeeds and not (old self).is_stuck() { not @is_stuck() }
@@ -47,6 +50,11 @@ pub type Game {
     every client: ClientId {
       if (old self).has_keeper(client) { @has_keeper(client) }
     }
+  }
+
+  // **The last season's charts are kept until the next starts,** whoever comes or goes.
+  claim every pub method except [start] {
+    if succeeds and old @season is none { @last_season == old @last_season }
   }
 
 // Whether someone is here, and the season only waits for keepers who aren't.
@@ -285,6 +293,33 @@ pub fn Game.play(edit self, client: ClientId, move: Move) fails Refusal {
 
 // The chart of the egg with this name, or else the client's own. It's for that client alone.
 pub fn Game.chart_for(self, client: ClientId, keeper: Name?) -> Text fails Refusal uses nothing {
+  spec mine = @seat_of(client)
+  spec wanted = keeper else @seats[mine].name
+
+  // **During a season, I get my own egg's chart, and no other.**
+  claim if @season is some(current) {
+    if current.day() == 0 {
+      fails :nothing_to_chart
+    } else if wanted == @seats[mine].name {
+      succeeds and result == chart.draw(current.past(mine), wanted)
+    } else if any other in @seats { other.name == wanted } {
+      fails :not_your_egg
+    } else {
+      fails :no_such_egg
+    }
+  }
+
+  // **Between seasons, I get the chart of the egg that had that name.**
+  claim if @last_season is some(last) {
+    if last.names.find(wanted) is some(owner) {
+      succeeds and result == chart.draw(last.report.past(owner), wanted)
+    } else {
+      fails :no_such_egg
+    }
+  }
+
+  claim if @season is none and @last_season is none { fails :nothing_to_chart }
+
   seat = @seat_of(client)
   name = keeper else @seats[seat].name
   if @last_season is some(last) {
@@ -353,6 +388,11 @@ fn Game.record_signal(edit self, seat: Size, word: Signal) fails Refusal {
 
 fn Game.record_move(edit self, seat: Size, move: Move) fails Refusal {
   claim if succeeds { @stage() > (old self).stage() }
+
+  // **What's kept for charts is what the ending was drawn from.**
+  claim after chart.ending(report, names) returned _ {
+    @last_season is some(last) and last.report == report and last.names == names
+  }
 
   edit current = @season else fail Refusal.no_season
   current.play(seat, move)

@@ -16,6 +16,10 @@ claim never uses season.Season.view except [
   game.Game.birds_move,
 ]
 
+// An egg's past is only ever taken for its own keeper's chart, and a chart only to answer `chart`.
+claim never uses season.Season.past except [game.Game.chart_for]
+claim never uses game.Game.chart_for except [state.State.send_chart]
+
 type Patience = Duration where it >= 1s
 
 data Options is cli.Cli {

@@ -298,6 +298,10 @@ pub data Past { egg: Egg, sky: List<Weather>, moves: List<Move> }
 pub fn Season.past(self, seat: Size) -> Past {
   require seat < @eggs.size
 
+  // **The past is true,** and stops with the last day that has ended.
+  claim result.egg == @eggs[seat] and result.moves == @moves and result.sky == @sky[..@moves.size]
+  claim result.egg.history.size == @moves.size
+
   Past { egg: @eggs[seat], sky: @sky[..@day()], moves: @moves }
 }
 
@@ -319,6 +323,8 @@ pub fn Season.report(self) -> Report? {
 
 pub fn Report.past(self, seat: Size) -> Past {
   require seat < @eggs.size
+
+  claim result.egg == @eggs[seat] and result.moves == @moves and result.sky == @sky[..]
 
   Past { egg: @eggs[seat], sky: @sky[..], moves: @moves }
 }

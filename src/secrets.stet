@@ -22,7 +22,7 @@ spec fn differ_in_secrets(a: Season, b: Season, seat: Size) -> Bool {
 pub proof fn secrets_are_kept(a: Season, b: Season, seat: Size) {
   require differ_in_secrets(a, b, seat)
 
-  claim a.view(seat) == b.view(seat)
+  claim a.view(seat) == b.view(seat) and a.past(seat) == b.past(seat)
   claim a.day() == b.day() and a.is_over() == b.is_over() and a.on_duty() == b.on_duty()
   claim a.yet_to_signal() == b.yet_to_signal()
 }

@@ -111,6 +111,15 @@ pub fn State.run(edit self, edit tx: Tx, client: ClientId, command: Command) fai
     }
   }
 
+  // **Asking for a chart changes no game or clock,** and nobody else is sent anything.
+  claim if command is :chart(_) {
+    identical(@games, old @games)
+      and @clients.get(client)?.mound == (old @clients).get(client)?.mound
+      and every other: ClientId {
+        other == client or @clients.get(other) == (old @clients).get(other)
+      }
+  }
+
   if @is_dismissed(client) { return }
   match command {
     :join(keeper, mound) => @join(edit tx, client, keeper, mound)
