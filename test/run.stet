@@ -60,19 +60,35 @@ fn play_season(port: net.Port, mound: Int) -> Text {
     if ending.count("(O grew, x didn't)") != keepers { panic("an egg has no chart") }
     if not ending.contains("\nHatched: ") { panic("the hatchlings weren't counted") }
     sky = (ending.cut_text(" sky |").1 else panic("the weather isn't shown")).cut('\n').0
+    for seat in 0..keepers {
+      client.add("chart k{seat}\n".bytes)
+      parts = read_until(client, "w1 water layer 1\n").split_text("\n\n").list()
+      is_right = parts.size == 2 and parts[0].starts_with("k{seat}'s egg")
+      if not (is_right and parts.all(part => ending.contains(part))) {
+        panic("a chart isn't the ending's")
+      }
+    }
   }
 
   sky
 }
 
-// Nobody goes until everyone has been sent day 4. Then they quit, so that no season is kept.
+// Nobody goes until everyone has been sent day 4 and a chart. Then they quit, so that no season is
+// kept.
 fn play_in_a_crowd(port: net.Port) {
   var crowd = List<List<net.Conn>>()
   for mound in 0..crowd_size / keepers { crowd.push(seat_keepers(port, "c{mound}")) }
 
   tasks.each(edit crowd, (_, clients) => {
     play_days(clients, 3)
-    for client in clients { _ = read_until(client, "=== Day 4 of 24") }
+    for seat, client in clients {
+      _ = read_until(client, "=== Day 4 of 24")
+      client.add("chart\n".bytes)
+      drawn = read_until(client, "w1 water layer 1\n")
+      if not drawn.contains("k{seat}'s egg, in layer") or drawn.count(" day |  1  2  3\n") != 2 {
+        panic("a chart isn't of its keeper's three days")
+      }
+    }
   })
 
   for clients in crowd {
