@@ -1,11 +1,5 @@
 # Notes
 
-## Open questions
-- **Should `chart bo` show me bo's egg while the season is under way?** The ticket for charts doesn't
-  rule it out, but a chart gives each day's temperature to the degree, which rule 4 keeps secret until
-  the end. So for now, during a season, I can only chart my own egg. Anyone else's, even a bird's or
-  that of a keeper who has left, gets `! Until the season ends, you can only chart your own egg.`
-
 ## What must always hold
 1. **No heat comes from nowhere.** What one layer gives, its neighbor gets, in whole units. The
    mound gains or loses heat only by rot, weather, and layers added or removed.
@@ -13,7 +7,8 @@
 3. **My egg grows only on days when its own layer is in range,** and on every such day. It hatches
    if it grew on enough of them, and nobody can dig it out.
 4. **Nobody else is told my egg's temperature** until the season ends, and I'm told no other.
-   Working one out from the weather and the moves is fair play.
+   So until then, `chart bo` shows bo's egg to nobody but bo. Working a temperature out from the
+   weather and the moves is fair play.
 5. **Today's fix arrives days later.** Heat moves one layer a night, and no further.
 6. **Nobody plays out of turn,** before everyone has signaled, or with a card that they don't hold.
    A move that's refused changes nothing.
@@ -99,8 +94,9 @@
   bird's name works like any other. Only the one who asks is sent anything.
 - The answer is that egg's chart as the ending draws it, an empty line, and the ending's `sky`, `move`
   and `day` rows with their two lines of key. No prompt follows.
-- During a season, my chart covers the days that have ended, and every row stops there. Another
-  keeper's egg is refused, by rule 4.
+- During a season, my chart covers the days that have ended, and every row stops there. Anyone else's,
+  even a bird's or that of a keeper who has left, gets `! Until the season ends, you can only chart your
+  own egg.`
 - Between seasons, charts are of the last season at that mound, by the names that played it, whoever has
   come or gone since. They're kept until the next season starts or the mound closes.
 - Before a mound's first season, and on day 1 of any, every name gets `! There's nothing to chart yet.`
