@@ -1010,6 +1010,55 @@ test "the clock doesn't run while nobody is kept waiting" with scenarios {
   })
 }
 
+// ## Taking a break
+
+const no_seat_kept = "! No seat is being kept for that key. Goodbye.\n"
+
+// What a quiet keeper is told during a season, given the line that they were shown at its start.
+fn quiet_goodbye(way_back: Str) -> Text {
+  "You've been quiet for too long. To come back, connect again and type:\n{way_back}\nGoodbye.\n"
+}
+
+// Ann plays alone until day 23. Returns her way back, and that morning.
+fn reach_day_23() -> (Text, Text) {
+  line = return_line(start_with(["ann"])[0])
+  _ = send("ann", "pass\n".repeat(22))
+  (line, send("ann", "look"))
+}
+
+test "a quiet keeper is told how to come back, and the season is kept for two hours"
+    with scenarios {
+  with_server(() => {
+    (line, morning) = reach_day_23()
+    expect morning.starts_with("\n=== Day 23 of 24")
+    wait(30m - 5s)
+    expect receive("ann") == ""
+    wait(5s)
+    goodbye = write_bytes("ann", "", 1s)
+    expect goodbye.bytes().utf8_lossy() == quiet_goodbye(line) and goodbye.is_closed()
+
+    (away, answer) = each((119m, "ann is back.\n{morning}"), (121m, "{no_seat_kept}"))
+    wait(away)
+    expect send("ann again", line).ends_with(answer)
+  })
+}
+
+test "a season is kept for ten minutes after a hang-up, even one that follows a break"
+    with scenarios {
+  with_server(() => {
+    (line, _) = reach_day_23()
+    if each(false, true) {
+      wait(40m)
+      _ = receive("ann")
+      expect send("ann", line).contains("ann is back.")
+    }
+
+    close("ann")
+    wait(11m)
+    expect send("ann again", line).ends_with(no_seat_kept)
+  })
+}
+
 // ## Connections
 
 test "typos are forgiven, but not ten in a row" with scenarios {
