@@ -1059,6 +1059,35 @@ test "a season is kept for ten minutes after a hang-up, even one that follows a 
   })
 }
 
+type People = Int where 1 <= it <= 4
+type DaysPlayed = Int where 0 <= it < 24
+type MinutesAway = Int where 0 <= it < 119
+
+// Any birds fill the seats that are left. Each person knows only what their goodbye says.
+test "whoever is cut off for being quiet has their own seat back, for up to two hours" (
+  people: People,
+  has_birds: Bool,
+  days: DaysPlayed,
+  away: MinutesAway,
+) with scenarios {
+  with_server(() => {
+    everyone: List<Str> = ["ann", "bo", "cy", "di"]
+    (names, birds) = (everyone[..people], if has_birds { 4 - people } else { 0 })
+    for name in names { _ = join(name) }
+    _ = send("ann", "bird\n".repeat(birds) + "start")
+    _ = pass_days(names, days, birds)
+    mornings = names.map(name => send(name, "look"))
+
+    wait(30m + 1s)
+    goodbyes = names.map(name => receive(name))
+    wait(away * 1m)
+    for seat in reverse 0..people {
+      back = send("{names[seat]} again", return_line(goodbyes[seat]))
+      expect back.ends_with("{names[seat]} is back.\n{mornings[seat]}")
+    }
+  })
+}
+
 // ## Connections
 
 test "typos are forgiven, but not ten in a row" with scenarios {
