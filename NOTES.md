@@ -24,6 +24,7 @@
 14. **A chart shows what that egg really went through,** day by day, just as the ending does.
 15. **Asking for a chart changes nothing in the game.** It costs no word or move, and never starts,
     stops or resets the clock.
+16. **If I'm cut off for being quiet, my key gets me my own seat back** while the season is kept.
 
 ## Other rules that a player would notice
 - The mound is a bed of leaves, four layers of sand for the eggs, and up to three layers of cover.
@@ -56,12 +57,16 @@
 - During a season, `leave` alone is refused, whoever's turn it is and whatever they hold. Like any
   refusal, it plays no card, doesn't touch the clock, and isn't one of the ten lines that close a
   connection. At any other time, it's the same as `leave now`.
-- With no person connected, nothing is played, and a season is kept for ten minutes. A mound closes,
-  birds and all, when its last person has gone for good. The server holds 5,000 mounds, and when it's
-  full, the one that's been deserted longest makes way. One address has no limit on mounds.
+- With no person connected, nothing is played. The season is kept for two hours if the last person to go
+  was cut off for being quiet, and otherwise for ten minutes, however the others went.
+- A mound closes, birds and all, when its last person has gone for good. The server holds 5,000 mounds,
+  and when it's full, the one that's been deserted longest makes way, however long it was to be kept.
+  One address has no limit on mounds.
 - A connection is closed after a wrong key, ten lines in a row that aren't commands, a line of over
   256 bytes, 32 KB of unsent output, or silence for 5 minutes. With a seat, that's 30 minutes, or four
   times `--patience` if that's longer, so that nobody is cut off for waiting their turn.
+- During a season, the goodbye for being quiet gives the keeper's `return` line. Between seasons, or
+  without a seat, it's just `You've been quiet for too long. Goodbye.`
 
 ### Birds
 - Between seasons, `bird` seats a computer keeper last, and `shoo` removes the one that sits last.

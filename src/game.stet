@@ -9,7 +9,12 @@ import ./refusal { Refusal }
 import ./screen
 import ./season { Report, Season, max_keepers }
 
-const max_time_deserted = 10m
+// How long a season is kept with nobody connected, by how its last person went.
+const time_kept_after_leaving = 10m
+const time_kept_after_quiet = 2h
+
+// What a quiet client is told if it has no season to come back to.
+pub const plain_quiet_goodbye = "You've been quiet for too long. Goodbye.\n"
 
 pub type ClientId = distinct Int
 
@@ -36,6 +41,7 @@ pub type Game {
   letters: List<Letter> = [],
   waiting_since: MonotonicTime? = none,  // When a keeper began to wait for the others.
   pub readonly deserted_since: MonotonicTime? = none,
+  time_kept: Duration = time_kept_after_leaving,  // Set whenever a person goes during a season.
 }
   // No old season is kept while another is under way.
   claim @season is none or @last_season is none
@@ -46,7 +52,7 @@ pub type Game {
   }
 
   // **Play unseats nobody.**
-  claim every method except [leave, cut_off, come_back] {
+  claim every method except [leave, cut_off, cut_off_quiet, mark_away, come_back] {
     every client: ClientId {
       if (old self).has_keeper(client) { @has_keeper(client) }
     }
@@ -135,19 +141,38 @@ pub fn Game.leave(edit self, client: ClientId) {
   }
 
   @seats[seat].presence = :gone(false)
+  @time_kept = time_kept_after_leaving
   @tell_everyone("{name} leaves, and the season goes on.\n{stand_in_hint(name)}")
   @play_on()
 }
 
 pub fn Game.cut_off(edit self, client: ClientId) {
   if @season is none { return @leave(client) }
+  @mark_away(@seat_of(client), time_kept_after_leaving)
+  @play_on()
+}
+
+// Returns the client's goodbye.
+pub fn Game.cut_off_quiet(edit self, client: ClientId) -> Letter {
+  if @season is none {
+    @leave(client)
+    return Letter { to: client, text: plain_quiet_goodbye }
+  }
+
   seat = @seat_of(client)
+  goodbye = letter(client, @quiet_goodbye(seat))
+  @mark_away(seat, time_kept_after_quiet)
+  @play_on()
+  goodbye
+}
+
+fn Game.mark_away(edit self, seat: Size, time_kept: Duration) {
   name = @seats[seat].name
   @seats[seat].presence = :away(false)
+  @time_kept = time_kept
   @tell_everyone(
     "{name} was cut off, and may come back. The season goes on.\n{stand_in_hint(name)}"
   )
-  @play_on()
 }
 
 // A connection can die unnoticed, so the key also takes a seat from a client that seems to be here.
@@ -255,9 +280,7 @@ pub fn Game.start(edit self, client: ClientId, seed: Int) fails Refusal {
   @season = Season(@seats.size, seed)
   @last_season = none
   @tell_everyone("{@seats[@seat_of(client)].name} starts the season.")
-  for seat in 0..@seats.size {
-    @tell(seat, "If you're cut off, connect again and type:\n  return {@name} {@seats[seat].key}")
-  }
+  for seat in 0..@seats.size { @tell(seat, "If you're cut off, {@way_back(seat)}") }
 
   @begin_day()
 
@@ -508,7 +531,7 @@ pub fn Game.is_overdue(self, now: MonotonicTime, patience: Duration) -> Bool {
   }
 
   @waiting_since is some(since) and now - since >= patience
-    or @deserted_since is some(left_at) and now - left_at >= max_time_deserted
+    or @deserted_since is some(left_at) and now - left_at >= @time_kept
 }
 
 pub fn Game.time_out(edit self) {
@@ -530,6 +553,14 @@ pub fn Game.time_out(edit self) {
 const start_prompt = "> Type start once everyone is here."
 
 fn stand_in_hint(name: Str) -> Text { "Type bird {name} for a stand-in." }
+
+fn Game.way_back(self, seat: Size) -> Text {
+  "connect again and type:\n  return {@name} {@seats[seat].key}"
+}
+
+fn Game.quiet_goodbye(self, seat: Size) -> Text {
+  "You've been quiet for too long. To come back, {@way_back(seat)}\nGoodbye."
+}
 
 // This is the only code that may take a view for a person, as main.stet claims. It may not fail or
 // use a port, since a refusal or a log line could carry the view elsewhere.

@@ -34,19 +34,20 @@ type Room {
   sky: List<Weather> = [],         // The weather of each day of this season that has ended.
   moves: List<Move> = [],
   charts: Map<Text, Text> = Map(),  // By name, as they were cut from the last ending.
-  minutes_waited: Int = 0,
-  minutes_deserted: Int = 0,
+  waited: Duration = 0s,
+  deserted: Duration = 0s,
+  is_on_a_break: Bool = false,  // Whether a quiet keeper's goodbye left nobody here.
   said: List<(ClientId, Text)> = [],
 }
 
 pub type Model {
-  patience_minutes: Int,
+  patience: Duration,
   rooms: List<Room> = [],
   sent: Map<ClientId, Text> = Map(),
   dismissed: List<ClientId> = [],
 }
 
-pub fn Model.new(patience_minutes: Int) -> Model { Model { patience_minutes } }
+pub fn Model.new(patience: Duration) -> Model { Model { patience } }
 
 // What each client has been sent since the last call, and whether it was then disconnected.
 pub fn Model.take_sent(edit self) -> Map<ClientId, (Text, Bool)> {
@@ -109,11 +110,25 @@ pub fn Model.drop(edit self, client: ClientId) {
   @catch_up()
 }
 
-pub fn Model.pass_minute(edit self) {
+pub fn Model.fall_quiet(edit self, client: ClientId) {
+  var goodbye = "You've been quiet for too long. Goodbye.\n"
+  if @place_of(client) is some((at, seat)) {
+    edit room = @rooms[at]
+    if room.season is not none { goodbye = room.goodbye(seat) }
+    room.lose(seat, for_good: false)
+    room.is_on_a_break = room.present().is_empty()
+  }
+
+  @catch_up()
+  @send(client, goodbye)
+  @dismissed.push(client)
+}
+
+pub fn Model.pass_time(edit self, time: Duration) {
   for edit room in @rooms {
-    room.minutes_waited += 1
-    room.minutes_deserted += 1
-    if room.is_someone_kept_waiting() and room.minutes_waited >= @patience_minutes {
+    room.waited += time
+    room.deserted += time
+    if room.is_someone_kept_waiting() and room.waited >= @patience {
       room.say("Time is up.")
       room.stop_waiting()
     }
@@ -141,7 +156,7 @@ fn Model.catch_up(edit self) {
   }
 
   @rooms.retain(
-    room => room.minutes_deserted < 10
+    room => room.deserted < (if room.is_on_a_break { 120m } else { 10m })
       and room.keepers.any(keeper => not keeper.has_left and not keeper.is_bird)
   )
 }
@@ -277,7 +292,7 @@ fn Room.signal(edit self, seat: Size, word: Signal) fails Refusal {
     return @say(if word is :silent { "{name} is silent." } else { "{name} signals {word}." })
   }
 
-  @minutes_waited = 0
+  @waited = 0s
   view = current.view(current.on_duty())
   for each_seat in 0..@keepers.size { @show(each_seat, :signals) }
   if @keepers[view.seat].is_computer() { @play(view.seat, bird.move(view)) }
@@ -290,7 +305,7 @@ fn Room.play(edit self, seat: Size, move: Move) fails Refusal {
   outcome = current.report()
   @sky.push(today)
   @moves.push(move)
-  @minutes_waited = 0
+  @waited = 0s
   @say(screen.deed(@keepers[seat].name, move))
   report = outcome else return @dawn()
   ending = chart.ending(report, @names())
@@ -338,8 +353,11 @@ fn Room.stop_waiting(edit self) {
 fn Room.catch_up(edit self) {
   while @is_someone_kept_waiting() and not @present().any(seat => @owes(seat)) { @stop_waiting() }
 
-  if not @is_someone_kept_waiting() { @minutes_waited = 0 }
-  if not @present().is_empty() { @minutes_deserted = 0 }
+  if not @is_someone_kept_waiting() { @waited = 0s }
+  if not @present().is_empty() {
+    @deserted = 0s
+    @is_on_a_break = false
+  }
 }
 
 // ## Telling
@@ -347,6 +365,15 @@ fn Room.catch_up(edit self) {
 fn Room.names(self) -> List<Text> { @keepers.map(keeper => keeper.name) }
 
 fn Room.roll(self) -> Text { "At {@name}: {@names().join(", ")}." }
+
+fn Room.goodbye(self, seat: Size) -> Text {
+  """
+    You've been quiet for too long. To come back, connect again and type:
+      return {@name} {@keepers[seat].key}
+    Goodbye.
+
+    """
+}
 
 fn Room.show(edit self, seat: Size, page: screen.Page) {
   current = @season else return @whisper(seat, "{@roll()}\n> Type start once everyone is here.")

@@ -3,7 +3,7 @@
 import codec
 import shared_state { SharedState, Table, Tx, Visitor }
 import tasks
-import ./game { ClientId, Game }
+import ./game { ClientId, Game, Letter }
 import ./help
 import ./protocol { Action, Command, Name }
 import ./refusal { Refusal }
@@ -51,6 +51,14 @@ pub fn State.disconnect(edit self, edit tx: Tx, client: ClientId) {
   @clients.remove(client)
 }
 
+// For a client that has sent nothing for as long as it may.
+pub fn State.cut_off_quiet(edit self, edit tx: Tx, client: ClientId) {
+  mound = @clients.at(client).mound else return @dismiss(edit tx, client, game.plain_quiet_goodbye)
+  goodbye = @games.at_to_edit(mound).cut_off_quiet(client)
+  @settle(edit tx, mound)
+  @unseat(edit tx, goodbye)
+}
+
 pub fn State.is_seated(self, client: ClientId) -> Bool { @clients.get(client)?.mound is not none }
 
 // ## Outboxes
@@ -75,6 +83,12 @@ fn State.tell(edit self, edit tx: Tx, client: ClientId, text: Str) {
 fn State.dismiss(edit self, edit tx: Tx, client: ClientId, text: Str) {
   @tell(edit tx, client, text)
   @clients.at_to_edit(client).outbox.is_last = true
+}
+
+// Dismisses a client whose game has already taken it out of its seat.
+fn State.unseat(edit self, edit tx: Tx, goodbye: Letter) {
+  @clients.at_to_edit(goodbye.to).mound = none
+  @dismiss(edit tx, goodbye.to, goodbye.text)
 }
 
 fn State.is_dismissed(self, client: ClientId) -> Bool { @clients.at(client).outbox.is_last }

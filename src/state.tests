@@ -28,6 +28,15 @@ test "a full server makes room by dropping the game that's been deserted longest
   expect state.games.has("first") and not state.games.has("second")
 }
 
+test "a season that's kept for a quiet keeper makes way like any other" {
+  var state = State {}, tx = Tx.for_test()
+  state.cut_off_quiet(edit tx, state.play_alone(edit tx, "first"))
+  _ = tasks.sleep(1s)
+  state.disconnect(edit tx, state.play_alone(edit tx, "second"))
+  state.drop_longest_deserted()
+  expect state.games.keys() == ["second"]
+}
+
 test "a deserted game makes way even if it has birds" {
   var state = State {}, tx = Tx.for_test()
   ann = state.connect()
@@ -153,7 +162,7 @@ test "no slip of one letter in a move or a signal costs a keeper their seat" {
 
 const patience = 3m
 
-type Event = says(ClientId, Command) | drops(ClientId) | minute_passes
+type Event = says(ClientId, Command) | drops(ClientId) | falls_quiet(ClientId) | passes(Duration)
 
 // Does what the server would. The caller moves the clock, and is told of a refusal.
 fn State.undergo(edit self, event: Event) -> Refusal? {
@@ -165,7 +174,8 @@ fn State.undergo(edit self, event: Event) -> Refusal? {
       self = draft
     }
     :drops(client) => @disconnect(edit tx, client)
-    :minute_passes => for mound in @games.keys() {
+    :falls_quiet(client) => @cut_off_quiet(edit tx, client)
+    :passes(_) => for mound in @games.keys() {
       @time_out(edit tx, mound, Clock.monotonic(), patience)
     }
   }
@@ -191,6 +201,11 @@ fn Crowd.new(edit state: State, seed: Int, mishaps: Int, likes_birds: Bool = fal
 
 fn pick<T: Copy>(edit rng: Rng, choices: [T]) -> T { choices[rng.below(choices.size)] }
 
+fn let_pass(time: Duration) -> Event {
+  _ = tasks.sleep(time)
+  :passes(time)
+}
+
 fn Crowd.next_event(edit self, state: State) -> Event {
   if @rng.below(100) == 0 {
     @minutes_idle = pick(edit @rng, [1, 1, 1, 2, 2, 3, 4, 9, 10])
@@ -198,15 +213,16 @@ fn Crowd.next_event(edit self, state: State) -> Event {
 
   if @minutes_idle > 0 {
     @minutes_idle -= 1
-    _ = tasks.sleep(1m)
-    return :minute_passes
+    return let_pass(1m)
   }
+
+  if @rng.below(200) == 0 { return let_pass(pick(edit @rng, [110m, 119m, 120m])) }
 
   client = pick(edit @rng, @clients)
   if @rng.below(1000) < @mishaps {
     drop = Event.drops(client)
     leaving = Event.says(client, pick(edit @rng, [Command.leave, :leave_now]))
-    return pick(edit @rng, [drop, drop, leaving, :says(client, :quit)])
+    return pick(edit @rng, [drop, drop, :falls_quiet(client), leaving, :says(client, :quit)])
   }
 
   if @rng.below(20) == 0 {
@@ -303,7 +319,8 @@ fn follow(edit plain: Model, event: Event, luck: Luck) -> Refusal? {
       return refusal
     }
     :drops(client) => plain.drop(client)
-    :minute_passes => plain.pass_minute()
+    :falls_quiet(client) => plain.fall_quiet(client)
+    :passes(time) => plain.pass_time(time)
   }
 
   none
@@ -311,7 +328,7 @@ fn follow(edit plain: Model, event: Event, luck: Luck) -> Refusal? {
 
 test "every client is sent exactly what a plain version of the server would send" (seed: Int)
     with Random = Dice { rng: random.new(seed) } {
-  var state = State {}, plain = Model(patience_minutes: 3)
+  var state = State {}, plain = Model(patience)
   var crowd = Crowd(edit state, seed, mishaps: each(3, 40), likes_birds: each(false, true))
   for _ in 0..2000 {
     event = crowd.next_event(state)

@@ -73,7 +73,10 @@ fn read_line_or_wake(
     max_line_size,
     state.output_key(client),
     () => shared_state.read(Shared, shared => shared.has_output(client)),
-  )
+  ) catch :idle {
+    shared_state.change(Shared, (shared, tx) => shared.cut_off_quiet(edit tx, client))
+    none
+  }
 }
 
 // The listener calls this whenever a connection ends, unless handle_connection returned normally.
@@ -81,7 +84,7 @@ pub fn send_goodbye(socket: net.Conn, reason: listener.EndReason) {
   goodbye = match reason {
     :full => "The server is full. Try again later.\n"
     :draining => "The server is shutting down. Goodbye.\n"
-    :idle => "You've been quiet for too long. Goodbye.\n"
+    :idle => game.plain_quiet_goodbye  // A full server has evicted a client that sent nothing.
     :too_long => "! That line is too long. Goodbye.\n"
     :stopped(_) | :closed | :aborted => return
   }
