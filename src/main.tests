@@ -1088,6 +1088,87 @@ test "whoever is cut off for being quiet has their own seat back, for up to two 
   })
 }
 
+// ## Walking away
+
+fn with_patience(patience: Duration, scenario: fn()) {
+  scenarios.run(
+    main,
+    settings: ["--listen", "127.0.0.1:8090", "--patience", "{patience}"],
+    scenario,
+  )
+}
+
+// Waits for the next news on a connection, which has to be a time-out.
+fn await_time_out(connection: Str) -> Text {
+  heard = write_bytes(connection, "", 12s).bytes().utf8_lossy()
+  expect heard.starts_with("Time is up.\n")
+  heard
+}
+
+const zed_cut_off =
+  "zed was cut off, and may come back. The season goes on.\nType bird zed for a stand-in.\n"
+
+// Zed types something that isn't accepted as a signal or a move, and is still connected.
+fn fidget() {
+  expect not write_bytes("zed", "look\nchart\nwater 9\nwhat\n", 1s).is_closed()
+}
+
+// Ann and zed start, and his time runs out for his signal on day 1. Returns his way back on day 2,
+// once ann has signaled.
+fn time_zed_out_once() -> Text {
+  line = return_line(start_with(["ann", "zed"])[1])
+  _ = send("ann", "fine")
+  fidget()
+  expect await_time_out("ann").contains("Signals: ann fine, zed silent.")
+  expect send("ann", "pass\nfine").contains("=== Day 2")
+  line
+}
+
+test "a keeper whose time runs out three times in a row is cut off, and can return" with scenarios {
+  with_patience(10s, () => {
+    line = time_zed_out_once()
+    fidget()
+    expect await_time_out("ann").ends_with("zed silent.\nWaiting for zed to tend the mound.\n")
+    fidget()
+    heard = await_time_out("ann")
+    expect heard.starts_with("Time is up.\nzed leaves the mound alone")
+    expect heard.ends_with("{signal_prompt}{zed_cut_off}")
+    goodbye = write_bytes("zed", "", 1s)
+    expect goodbye.bytes().ends_with("{signal_prompt}{quiet_goodbye(line)}") and goodbye.is_closed()
+
+    expect send("ann", "bird zed").starts_with("A bird stands in for zed.\n")
+    expect send("ann", "fine\npass\nfine\nfine\npass").contains("=== Day 6")
+    wait(1m)
+    expect receive("ann") == ""
+
+    // The stand-in has signaled for day 6, which is zed's turn.
+    expect send("zed", line).contains("zed is back.\n\n=== Day 6")
+    _ = send("ann", "fine")
+    expect await_time_out("ann").contains("=== Day 7")
+    _ = send("ann", "fine")
+    expect not await_time_out("ann").contains("cut off")
+    fidget()
+  })
+}
+
+test "an accepted signal starts the count of time-outs again" with scenarios {
+  with_patience(10s, () => {
+    line = time_zed_out_once()
+    wait(5s)
+    expect send("zed", "hot").contains("Signals: ann fine, zed hot.")
+    _ = receive("ann")
+    expect await_time_out("ann").contains("=== Day 3")
+    _ = send("ann", "fine")
+    _ = await_time_out("ann")
+    fidget()
+
+    // Day 4 is zed's turn, so he passes as he's cut off.
+    expect send("ann", "pass\nfine").contains("=== Day 4")
+    expect await_time_out("ann").contains("{zed_cut_off}zed leaves the mound alone")
+    expect receive("zed").ends_with(quiet_goodbye(line))
+  })
+}
+
 // ## Connections
 
 test "typos are forgiven, but not ten in a row" with scenarios {
