@@ -22,6 +22,7 @@ type Keeper {
   has_left: Bool = false,
   is_bird: Bool = false,
   has_stand_in: Bool = false,
+  missed: Int = 0,  // How many times in a row their time has run out.
 }
 
 fn Keeper.is_computer(self) -> Bool { @is_bird or @has_stand_in }
@@ -99,6 +100,11 @@ pub fn Model.run(edit self, client: ClientId, command: Command, luck: Luck) fail
     :at_mound(action) => {
       (at, seat) = place else fail Refusal.not_seated
       @rooms[at].act(seat, action, luck)
+      if action is :signal(_) | :play(_) {
+        for edit keeper in @rooms[at].keepers {
+          if keeper.client == client { keeper.missed = 0 }
+        }
+      }
     }
   }
 
@@ -129,8 +135,7 @@ pub fn Model.pass_time(edit self, time: Duration) {
     room.waited += time
     room.deserted += time
     if room.is_someone_kept_waiting() and room.waited >= @patience {
-      room.say("Time is up.")
-      room.stop_waiting()
+      @dismissed.append(room.time_out())
     }
   }
 
@@ -205,6 +210,7 @@ fn Room.come_back(edit self, client: ClientId, key: Str) -> ClientId? fails Refu
   ) else fail Refusal.wrong_key
   ousted = replace(edit @keepers[seat].client, client)
   @keepers[seat].has_stand_in = false
+  @keepers[seat].missed = 0
   @say("{@keepers[seat].name} is back.")
   @show(seat, :morning)
   ousted
@@ -237,6 +243,7 @@ fn Room.act(edit self, seat: Size, action: Action, luck: Luck) fails Refusal {
       @mornings = []
       @sky = []
       @moves = []
+      for edit keeper in @keepers { keeper.missed = 0 }
       @say("{@keepers[seat].name} starts the season.")
       for each_seat, keeper in copy @keepers {
         @whisper(
@@ -340,6 +347,25 @@ fn Room.present(self) -> List<Size> {
 
 fn Room.is_someone_kept_waiting(self) -> Bool {
   @season is not none and @present().any(seat => not @owes(seat))
+}
+
+// Returns the clients that it cuts off.
+fn Room.time_out(edit self) -> List<ClientId> {
+  for seat in @present().filter(seat => @owes(seat)) { @keepers[seat].missed += 1 }
+
+  @say("Time is up.")
+  @stop_waiting()
+  @catch_up()
+  if @season is none { return [] }
+
+  var clients = List<ClientId>()
+  for seat in @present().filter(seat => @keepers[seat].missed == 3) {
+    clients.push(@keepers[seat].client else panic("they're present"))
+    @whisper(seat, @goodbye(seat).trim_end())
+    @lose(seat, for_good: false)
+  }
+
+  clients
 }
 
 fn Room.stop_waiting(edit self) {

@@ -190,6 +190,7 @@ type Crowd {
   clients: List<ClientId>,
   returns: List<Command> = [],  // Each way of coming back that anyone has been told.
   minutes_idle: Size = 0,
+  dawdlers: Size = 0,  // This many of the clients, from the first, mostly keep the rest waiting.
 }
 
 fn Crowd.new(edit state: State, seed: Int, mishaps: Int, likes_birds: Bool = false) -> Crowd {
@@ -219,6 +220,10 @@ fn Crowd.next_event(edit self, state: State) -> Event {
   if @rng.below(200) == 0 { return let_pass(pick(edit @rng, [110m, 119m, 120m])) }
 
   client = pick(edit @rng, @clients)
+  if @clients[..@dawdlers].has(client) and state.is_seated(client) and @rng.below(20) > 0 {
+    return if @rng.below(2) == 0 { let_pass(patience) } else { :says(client, :at_mound(:look)) }
+  }
+
   if @rng.below(1000) < @mishaps {
     drop = Event.drops(client)
     leaving = Event.says(client, pick(edit @rng, [Command.leave, :leave_now]))
@@ -330,6 +335,7 @@ test "every client is sent exactly what a plain version of the server would send
     with Random = Dice { rng: random.new(seed) } {
   var state = State {}, plain = Model(patience)
   var crowd = Crowd(edit state, seed, mishaps: each(3, 40), likes_birds: each(false, true))
+  crowd.dawdlers = each(0, 3)
   for _ in 0..2000 {
     event = crowd.next_event(state)
     refusal = state.undergo(event)
