@@ -48,6 +48,11 @@
 - A mound has no password. Whoever knows its name may sit down between seasons, and start one.
 - The clock runs only while one connected person is waiting for another, and starts again for the move.
   `--patience` may be as short as one second.
+- When a keeper's time runs out for the third time in a row, they're silent or pass as usual, and birds
+  and the absent play on. Then, if the season isn't over, they're cut off for being quiet. Keepers who
+  reach three together are all cut off before anything more is played.
+- That count starts again when their signal or move is accepted, when they return, and when a season
+  starts. Nothing else that they type changes it.
 - One who returns after their stand-in has signaled is a connected person waiting, so the clock starts
   on any other connected person who still owes a signal.
 - A keeper who has left or been cut off is silent and passes, unless a bird stands in. Either way,

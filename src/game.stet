@@ -13,6 +13,8 @@ import ./season { Report, Season, max_keepers }
 const time_kept_after_leaving = 10m
 const time_kept_after_quiet = 2h
 
+const max_time_outs_in_a_row = 3
+
 // What a quiet client is told if it has no season to come back to.
 pub const plain_quiet_goodbye = "You've been quiet for too long. Goodbye.\n"
 
@@ -26,7 +28,12 @@ pub data Letter { to: ClientId, text: Text }
 // bird neither keeps a game going nor runs its clock.
 type Presence = here(ClientId) | away(has_stand_in: Bool) | gone(has_stand_in: Bool) | bird
 
-type Seat { name: Name, key: Text = "", presence: Presence }
+type Seat {
+  name: Name,
+  key: Text = "",
+  presence: Presence,
+  time_outs: Size = 0,  // Since the keeper last signaled, moved or came back, in this season.
+}
 
 fn Seat.has_bird(self) -> Bool { @presence is :bird | :away(true) | :gone(true) }
 
@@ -52,7 +59,15 @@ pub type Game {
   }
 
   // **Play unseats nobody.**
-  claim every method except [leave, cut_off, cut_off_quiet, mark_away, come_back] {
+  claim every method except [
+    leave,
+    cut_off,
+    cut_off_quiet,
+    send_away,
+    mark_away,
+    come_back,
+    time_out,
+  ] {
     every client: ClientId {
       if (old self).has_keeper(client) { @has_keeper(client) }
     }
@@ -159,11 +174,15 @@ pub fn Game.cut_off_quiet(edit self, client: ClientId) -> Letter {
     return Letter { to: client, text: plain_quiet_goodbye }
   }
 
-  seat = @seat_of(client)
-  goodbye = letter(client, @quiet_goodbye(seat))
-  @mark_away(seat, time_kept_after_quiet)
+  goodbye = @send_away(@seat_of(client), client)
   @play_on()
   goodbye
+}
+
+// Keeps the seat of a keeper who has been quiet during a season, and returns their goodbye.
+fn Game.send_away(edit self, seat: Size, client: ClientId) -> Letter {
+  @mark_away(seat, time_kept_after_quiet)
+  letter(client, "You've been quiet for too long. To come back, {@way_back(seat)}\nGoodbye.")
 }
 
 fn Game.mark_away(edit self, seat: Size, time_kept: Duration) {
@@ -188,6 +207,7 @@ pub fn Game.come_back(edit self, client: ClientId, key: Str) -> ClientId? fails 
   if @seats[seat].presence is :gone(_) | :bird { fail Refusal.wrong_key }
 
   before = replace(edit @seats[seat].presence, :here(client))
+  @seats[seat].time_outs = 0
   @tell_everyone("{@seats[seat].name} is back.")
   @look(client)
   @play_on()
@@ -279,6 +299,8 @@ pub fn Game.start(edit self, client: ClientId, seed: Int) fails Refusal {
   if @season is not none { fail Refusal.under_way }
   @season = Season(@seats.size, seed)
   @last_season = none
+  for edit seat in @seats { seat.time_outs = 0 }
+
   @tell_everyone("{@seats[@seat_of(client)].name} starts the season.")
   for seat in 0..@seats.size { @tell(seat, "If you're cut off, {@way_back(seat)}") }
 
@@ -298,7 +320,9 @@ pub fn Game.look(edit self, client: ClientId) {
 
 pub fn Game.signal(edit self, client: ClientId, word: Signal) fails Refusal {
   if @season is not none and @seats.size == 1 { fail Refusal.alone }
-  @record_signal(@seat_of(client), word)
+  seat = @seat_of(client)
+  @seats[seat].time_outs = 0
+  @record_signal(seat, word)
   @play_on()
 }
 
@@ -308,7 +332,9 @@ pub fn Game.play(edit self, client: ClientId, move: Move) fails Refusal {
     old @season is some(was) and (old @seats)[was.on_duty()].presence == :here(client)
   }
 
-  @record_move(@seat_of(client), move)
+  seat = @seat_of(client)
+  @seats[seat].time_outs = 0
+  @record_move(seat, move)
   @play_on()
 }
 
@@ -534,18 +560,32 @@ pub fn Game.is_overdue(self, now: MonotonicTime, patience: Duration) -> Bool {
     or @deserted_since is some(left_at) and now - left_at >= @time_kept
 }
 
-pub fn Game.time_out(edit self) {
+// Returns a goodbye for each keeper that it cuts off.
+pub fn Game.time_out(edit self) -> List<Letter> {
   // **Going quiet holds nobody up** once the time is up.
   claim if (old self).keeps_someone_waiting() { @stage() > (old self).stage() }
 
   if @here_count() == 0 {
     for edit seat in @seats { seat.presence = :gone(false) }
-    return
+    return []
   }
+
+  for seat in @awaited() { @seats[seat].time_outs += 1 }
 
   @tell_everyone("Time is up.")
   @move_on()
   @play_on()
+  if @season is none { return [] }
+
+  var goodbyes = List<Letter>()
+  for seat in 0..@seats.size {
+    if @seats[seat].time_outs >= max_time_outs_in_a_row and @seats[seat].presence is :here(client) {
+      goodbyes.push(@send_away(seat, client))
+    }
+  }
+
+  @play_on()
+  goodbyes
 }
 
 // ## Telling
@@ -556,10 +596,6 @@ fn stand_in_hint(name: Str) -> Text { "Type bird {name} for a stand-in." }
 
 fn Game.way_back(self, seat: Size) -> Text {
   "connect again and type:\n  return {@name} {@seats[seat].key}"
-}
-
-fn Game.quiet_goodbye(self, seat: Size) -> Text {
-  "You've been quiet for too long. To come back, {@way_back(seat)}\nGoodbye."
 }
 
 // This is the only code that may take a view for a person, as main.stet claims. It may not fail or

@@ -38,9 +38,12 @@ fn Game.take_step(edit self, step: Step) fails Refusal {
     :come_back(who) => if not @has(who) { _ = @come_back(ClientId(who), "key{who}") }
     :leave(who) => if @has(who) { @leave(ClientId(who)) }
     :stand_in(who) => if @here_count() > 0 { @stand_in("k{who}") }
-    :time_out => if @is_anyone_waiting() { @time_out() }
+    :time_out => if @is_anyone_waiting() { _ = @time_out() }
     :finish_day => for _ in 0..2 {
-      if @season is not none and @here_count() > 0 { @time_out() }
+      if @season is not none and @here_count() > 0 {
+        @move_on()
+        @play_on()
+      }
     }
   }
 }

@@ -1169,6 +1169,44 @@ test "an accepted signal starts the count of time-outs again" with scenarios {
   })
 }
 
+// Days 3 and 4 are ann's turn and the bird's, so yan and zed miss just their signals.
+test "keepers who walk away together are cut off together" with scenarios {
+  with_patience(10s, () => {
+    names: List<Str> = ["yan", "zed", "ann"]
+    for name in names { _ = join(name) }
+    _ = send("ann", "bird\nstart")
+    lines = names[..2].map(name => return_line(receive(name)))
+    _ = pass_days(names, 2, birds: 1)
+    for typed in ["fine", "pass\nfine"] {
+      _ = send("ann", typed)
+      expect not await_time_out("ann").contains("cut off")
+    }
+
+    _ = send("ann", "fine")
+    expect await_time_out("ann")
+      .contains("Type bird yan for a stand-in.\n{zed_cut_off}yan leaves the mound alone")
+    for seat, line in lines { expect receive(names[seat]).ends_with(quiet_goodbye(line)) }
+  })
+}
+
+test "a third time-out that ends the season cuts nobody off, and isn't carried over"
+    with scenarios {
+  with_patience(10s, () => {
+    _ = start_with(["ann", "zed"])
+    _ = pass_days(["ann", "zed"], 22)
+    for typed in ["fine", "pass\nfine"] {
+      _ = send("ann", typed)
+      _ = await_time_out("ann")
+    }
+
+    expect await_time_out("ann")
+      .ends_with("At gully: ann, zed.\n> Type start for another season.\n")
+    _ = send("ann", "start\nfine")
+    expect not await_time_out("ann").contains("cut off")
+    fidget()
+  })
+}
+
 // ## Connections
 
 test "typos are forgiven, but not ten in a row" with scenarios {

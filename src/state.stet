@@ -259,6 +259,7 @@ fn State.time_out(edit self, edit tx: Tx, mound: Name, now: MonotonicTime, patie
   // The late keeper may have answered, or everyone left, since the game was found.
   edit late = @games.get_to_edit(mound) else return
   if not late.is_overdue(now, patience) { return }
-  late.time_out()
+  goodbyes = late.time_out()
   @settle(edit tx, mound)
+  for goodbye in goodbyes { @unseat(edit tx, goodbye) }
 }
