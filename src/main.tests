@@ -1207,6 +1207,31 @@ test "a third time-out that ends the season cuts nobody off, and isn't carried o
   })
 }
 
+// ## Waiting for friends
+
+test "a keeper who waited for a friend has all of their time to signal" with scenarios {
+  with_server(() => {
+    _ = join("ann")
+    wait(29m + 40s)
+    _ = send("bo", "join bo gully\nstart")
+    wait(each(0m, 5m))
+    _ = send("bo", "fine")
+    wait(1m)
+    expect send("ann", "cool").contains("\nSignals: ann cool, bo fine.\n> Your move: ")
+  })
+}
+
+test "after a long pause, a keeper has all of their time to signal" with scenarios {
+  with_server(() => {
+    _ = start_with(["ann", "bo"])
+    _ = pass_days(["ann", "bo"], 2)
+    wait(29m + 40s)
+    _ = send("bo", "fine")
+    wait(1m)
+    expect send("ann", "cool").contains("\nSignals: ann cool, bo fine.\n> Your move: ")
+  })
+}
+
 // ## Connections
 
 test "typos are forgiven, but not ten in a row" with scenarios {
