@@ -1232,6 +1232,50 @@ test "after a long pause, a keeper has all of their time to signal" with scenari
   })
 }
 
+// The ways that the clock can start on ann, who has typed nothing for a long time.
+type ClockStart = season_begins | friend_signals | return_to_signal | return_to_move
+type SecondsToSpare = Int where 3 <= it <= 300
+
+// Starts it when her silence is `to_spare` short of `limit`. Returns a line that she then owes.
+fn start_clock_on_ann(how: ClockStart, limit: Duration, to_spare: Duration) -> Text {
+  if how is :season_begins {
+    _ = join("ann")
+    wait(limit - to_spare)
+    _ = send("bo", "join bo gully\nstart\nfine")
+    return "cool"
+  }
+
+  line = return_line(start_with(["ann", "bo"])[1])
+  if how is :friend_signals {
+    wait(limit - to_spare)
+    _ = send("bo", "fine")
+    return "cool"
+  }
+
+  // With bo away, there's nobody for ann to keep waiting.
+  _ = send("bo", "fine")
+  close("bo")
+  _ = send("ann", if how is :return_to_move { "cool" } else { "look" })
+  wait(limit - to_spare)
+  _ = send("bo", line)
+  if how is :return_to_move { "pass" } else { "cool" }
+}
+
+test "however long they've been quiet, a keeper has all the time that the clock gives" (
+  how: ClockStart,
+  minutes: PatienceInMinutes,
+  seconds: SecondsToSpare,
+) with scenarios {
+  patience = minutes * 1m
+  with_patience(patience, () => {
+    owed = start_clock_on_ann(how, max(30m, 4 * patience), seconds * 1s)
+    wait(patience - 2s)
+    heard = send("ann", owed)
+    expect not heard.contains("Goodbye.") and not heard.contains("Time is up.")
+    expect heard.contains(if owed == "pass" { "=== Day 2" } else { "Signals: ann cool, bo fine." })
+  })
+}
+
 // ## Connections
 
 test "typos are forgiven, but not ten in a row" with scenarios {
