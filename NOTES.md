@@ -25,6 +25,7 @@
 15. **Asking for a chart changes nothing in the game.** It costs no word or move, and never starts,
     stops or resets the clock.
 16. **If I'm cut off for being quiet, my key gets me my own seat back** while the season is kept.
+17. **I'm never cut off for silence while the clock is still giving me time.**
 
 ## Other rules that a player would notice
 - The mound is a bed of leaves, four layers of sand for the eggs, and up to three layers of cover.
@@ -70,6 +71,8 @@
 - A connection is closed after a wrong key, ten lines in a row that aren't commands, a line of over
   256 bytes, 32 KB of unsent output, or silence for 5 minutes. With a seat, that's 30 minutes, or four
   times `--patience` if that's longer, so that nobody is cut off for waiting their turn.
+- A seated keeper's silence is counted from the last byte that they sent, and afresh when a season starts
+  and whenever the clock starts on a signal or move that they owe.
 - During a season, the goodbye for being quiet gives the keeper's `return` line. Between seasons, or
   without a seat, it's just `You've been quiet for too long. Goodbye.`
 

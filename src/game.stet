@@ -33,6 +33,7 @@ type Seat {
   key: Text = "",
   presence: Presence,
   time_outs: Size = 0,  // Since the keeper last signaled, moved or came back, in this season.
+  prompted_at: MonotonicTime? = none,  // When a season, or the clock, last started on the keeper.
 }
 
 fn Seat.has_bird(self) -> Bool { @presence is :bird | :away(true) | :gone(true) }
@@ -295,11 +296,14 @@ fn Game.birds_move(self, seat: Size) -> Move fails nothing uses nothing {
 
 // ## A keeper's commands
 
-pub fn Game.start(edit self, client: ClientId, seed: Int) fails Refusal {
+pub fn Game.start(edit self, client: ClientId, seed: Int, now: MonotonicTime) fails Refusal {
   if @season is not none { fail Refusal.under_way }
   @season = Season(@seats.size, seed)
   @last_season = none
-  for edit seat in @seats { seat.time_outs = 0 }
+  for edit seat in @seats {
+    seat.time_outs = 0
+    seat.prompted_at = now
+  }
 
   @tell_everyone("{@seats[@seat_of(client)].name} starts the season.")
   for seat in 0..@seats.size { @tell(seat, "If you're cut off, {@way_back(seat)}") }
@@ -526,6 +530,16 @@ pub fn Game.note_time(edit self, now: MonotonicTime) {
 
   @waiting_since = if @is_anyone_waiting() { @waiting_since else now } else { none }
   @deserted_since = if @here_count() == 0 { @deserted_since else now } else { none }
+  if @waiting_since is some(since) {
+    for seat in @awaited() { @seats[seat].prompted_at = since }
+  }
+}
+
+// A keeper's silence is counted afresh when they're prompted. Returns how much of `limit` that
+// leaves them, if any.
+pub fn Game.silence_left(self, client: ClientId, now: MonotonicTime, limit: Duration) -> Duration? {
+  silence = now - try @seats[@seat_of(client)].prompted_at
+  if silence < limit { limit - silence } else { none }
 }
 
 // **Birds never start the clock.** If it runs, one connected person is waiting for another.

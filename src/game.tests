@@ -18,7 +18,7 @@ fn four_keepers(seed: Int) -> Game {
   var game = Game("gully")
   for who in 0..4 { game.join(ClientId(who), "k{who}", "key{who}") }
 
-  game.start(ClientId(0), seed)
+  game.start(ClientId(0), seed, Clock.monotonic())
   game
 }
 

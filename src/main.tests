@@ -1276,6 +1276,39 @@ test "however long they've been quiet, a keeper has all the time that the clock 
   })
 }
 
+test "silence that's counted afresh has the same limit, wherever the input stopped" with scenarios {
+  with_server(() => {
+    _ = join("ann")
+    _ = write_bytes("ann", each("", "lo"), 1s)
+    wait(20m)
+    _ = send("bo", "join bo gully\nstart")
+    line = return_line(receive("ann"))
+
+    // Her first 30 minutes are up. Part of a line starts them again, but being sent news doesn't.
+    wait(15m)
+    (typing, left) = each(("", 15m), ("o", 30m), ("ok\n", 30m))
+    _ = write_bytes("ann", typing, 1s)
+    wait(1m)
+    _ = send("bo", "quit")
+    wait(left - 1m - 5s)
+    expect not write_bytes("ann", "", 1s).is_closed()
+    wait(5s)
+    expect receive("ann") == quiet_goodbye(line)
+  })
+}
+
+test "a shutdown says goodbye to a keeper whose silence was counted afresh" with scenarios {
+  with_server(() => {
+    _ = join("ann")
+    wait(20m)
+    _ = send("bo", "join bo gully\nstart")
+    _ = write_bytes("ann", "", 1s)
+    wait(15m)
+    send_sigterm()
+    expect receive("ann") == "The server is shutting down. Goodbye.\n"
+  })
+}
+
 // ## Connections
 
 test "typos are forgiven, but not ten in a row" with scenarios {

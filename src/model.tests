@@ -22,7 +22,8 @@ type Keeper {
   has_left: Bool = false,
   is_bird: Bool = false,
   has_stand_in: Bool = false,
-  missed: Int = 0,  // How many times in a row their time has run out.
+  missed: Int = 0,                      // How many times in a row their time has run out.
+  since_fresh_start: Duration? = none,  // Since their silence was last counted afresh.
 }
 
 fn Keeper.is_computer(self) -> Bool { @is_bird or @has_stand_in }
@@ -116,10 +117,12 @@ pub fn Model.drop(edit self, client: ClientId) {
   @catch_up()
 }
 
-pub fn Model.fall_quiet(edit self, client: ClientId) {
+// The client has typed nothing for `limit`.
+pub fn Model.fall_quiet(edit self, client: ClientId, limit: Duration) {
   var goodbye = "You've been quiet for too long. Goodbye.\n"
   if @place_of(client) is some((at, seat)) {
     edit room = @rooms[at]
+    if room.keepers[seat].since_fresh_start is some(time) and time < limit { return }
     if room.season is not none { goodbye = room.goodbye(seat) }
     room.lose(seat, for_good: false)
     room.is_on_a_break = room.present().is_empty()
@@ -134,6 +137,10 @@ pub fn Model.pass_time(edit self, time: Duration) {
   for edit room in @rooms {
     room.waited += time
     room.deserted += time
+    for edit keeper in room.keepers {
+      keeper.since_fresh_start = keeper.since_fresh_start.map(before => before + time)
+    }
+
     if room.is_someone_kept_waiting() and room.waited >= @patience {
       @dismissed.append(room.time_out())
     }
@@ -243,7 +250,11 @@ fn Room.act(edit self, seat: Size, action: Action, luck: Luck) fails Refusal {
       @mornings = []
       @sky = []
       @moves = []
-      for edit keeper in @keepers { keeper.missed = 0 }
+      for edit keeper in @keepers {
+        keeper.missed = 0
+        keeper.since_fresh_start = 0s
+      }
+
       @say("{@keepers[seat].name} starts the season.")
       for each_seat, keeper in copy @keepers {
         @whisper(
@@ -380,6 +391,10 @@ fn Room.catch_up(edit self) {
   while @is_someone_kept_waiting() and not @present().any(seat => @owes(seat)) { @stop_waiting() }
 
   if not @is_someone_kept_waiting() { @waited = 0s }
+  for seat in 0..@keepers.size {
+    if @is_someone_kept_waiting() and @owes(seat) { @keepers[seat].since_fresh_start = @waited }
+  }
+
   if not @present().is_empty() {
     @deserted = 0s
     @is_on_a_break = false

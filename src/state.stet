@@ -51,12 +51,19 @@ pub fn State.disconnect(edit self, edit tx: Tx, client: ClientId) {
   @clients.remove(client)
 }
 
-// For a client that has sent nothing for as long as it may.
-pub fn State.cut_off_quiet(edit self, edit tx: Tx, client: ClientId) {
-  mound = @clients.at(client).mound else return @dismiss(edit tx, client, game.plain_quiet_goodbye)
+// For a client that has sent nothing for `limit`. If its game has prompted it since, it stays, and
+// this returns how much longer it has.
+pub fn State.cut_off_quiet(edit self, edit tx: Tx, client: ClientId, limit: Duration) -> Duration? {
+  mound = @clients.at(client).mound else {
+    @dismiss(edit tx, client, game.plain_quiet_goodbye)
+    return none
+  }
+
+  if @games.at(mound).silence_left(client, Clock.monotonic(), limit) is some(left) { return left }
   goodbye = @games.at_to_edit(mound).cut_off_quiet(client)
   @settle(edit tx, mound)
   @unseat(edit tx, goodbye)
+  none
 }
 
 pub fn State.is_seated(self, client: ClientId) -> Bool { @clients.get(client)?.mound is not none }
@@ -171,7 +178,7 @@ fn State.act(edit self, edit tx: Tx, client: ClientId, action: Action) fails Ref
   mound = @clients.at(client).mound else fail Refusal.not_seated
   edit current = @games.at_to_edit(mound)
   match action {
-    :start => current.start(client, Random.below(Int.max_value()))
+    :start => current.start(client, Random.below(Int.max_value()), Clock.monotonic())
     :look => current.look(client)
     :signal(word) => current.signal(client, word)
     :play(move) => current.play(client, move)

@@ -30,7 +30,9 @@ test "a full server makes room by dropping the game that's been deserted longest
 
 test "a season that's kept for a quiet keeper makes way like any other" {
   var state = State {}, tx = Tx.for_test()
-  state.cut_off_quiet(edit tx, state.play_alone(edit tx, "first"))
+  quiet = state.play_alone(edit tx, "first")
+  _ = tasks.sleep(30m)
+  expect state.cut_off_quiet(edit tx, quiet, 30m) is none
   _ = tasks.sleep(1s)
   state.disconnect(edit tx, state.play_alone(edit tx, "second"))
   state.drop_longest_deserted()
@@ -161,6 +163,7 @@ test "no slip of one letter in a move or a signal costs a keeper their seat" {
 // Six clients act at random at two mounds, for long enough to play whole seasons.
 
 const patience = 3m
+const silence_limit = 4m  // Shorter than the server's, so that the crowd often reaches it.
 
 type Event = says(ClientId, Command) | drops(ClientId) | falls_quiet(ClientId) | passes(Duration)
 
@@ -174,7 +177,7 @@ fn State.undergo(edit self, event: Event) -> Refusal? {
       self = draft
     }
     :drops(client) => @disconnect(edit tx, client)
-    :falls_quiet(client) => @cut_off_quiet(edit tx, client)
+    :falls_quiet(client) => _ = @cut_off_quiet(edit tx, client, silence_limit)
     :passes(_) => for mound in @games.keys() {
       @time_out(edit tx, mound, Clock.monotonic(), patience)
     }
@@ -324,7 +327,7 @@ fn follow(edit plain: Model, event: Event, luck: Luck) -> Refusal? {
       return refusal
     }
     :drops(client) => plain.drop(client)
-    :falls_quiet(client) => plain.fall_quiet(client)
+    :falls_quiet(client) => plain.fall_quiet(client, silence_limit)
     :passes(time) => plain.pass_time(time)
   }
 

@@ -56,8 +56,8 @@ pub fn handle_connection(edit connection: listener.Connection, patience: Duratio
   }
 }
 
-// A keeper who has signaled may have to wait out the other signals and the move, and then has their
-// own time to signal again. The fourth share is to spare.
+// A keeper who has signaled may have to wait out the other signals and the move, so this has to be
+// well over twice the patience.
 fn idle_time_seated(patience: Duration) -> Duration { max(min_idle_time_seated, patience * 4) }
 
 // Returns none as soon as there's something to send.
@@ -67,16 +67,24 @@ fn read_line_or_wake(
   patience: Duration,
 ) -> List<u8>? {
   is_seated = shared_state.read(Shared, shared => shared.is_seated(client))
-  connection.idle_timeout = if is_seated { idle_time_seated(patience) } else { idle_time_unseated }
+  limit = if is_seated { idle_time_seated(patience) } else { idle_time_unseated }
+  connection.idle_timeout = limit
   connection.mark_idle()
-  connection.read_line_or(
-    max_line_size,
-    state.output_key(client),
-    () => shared_state.read(Shared, shared => shared.has_output(client)),
-  ) catch :idle {
-    shared_state.change(Shared, (shared, tx) => shared.cut_off_quiet(edit tx, client))
+  key = state.output_key(client)
+  connection.read_line_or(max_line_size, key, () => has_output(client)) catch :idle {
+    left =
+      try shared_state.change(Shared, (shared, tx) => shared.cut_off_quiet(edit tx, client, limit))
+
+    // The listener only counts from the last input, so wait out the rest here. If nothing arrives,
+    // the next read fails at once, and the game is asked again.
+    connection.idle_timeout = forever
+    _ = connection.wait_for_more_input_or(key, left, () => has_output(client))
     none
   }
+}
+
+fn has_output(client: ClientId) -> Bool {
+  shared_state.read(Shared, shared => shared.has_output(client))
 }
 
 // The listener calls this whenever a connection ends, unless handle_connection returned normally.
