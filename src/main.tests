@@ -1309,6 +1309,78 @@ test "a shutdown says goodbye to a keeper whose silence was counted afresh" with
   })
 }
 
+// ## A missed ending
+
+// From the title to the hatchlings.
+fn ending_in(heard: Str) -> Text {
+  title = "\n=== The season is over ==="
+  rest = heard.cut_text(title).1 else panic("it hasn't ended")
+  "{title}{rest.cut_text("\nAt gully: ").0}"
+}
+
+fn play_again(name: Str) -> Text { "> To play again, type: join {name} gully\n" }
+
+// Ann and bo play to day 24, and both signal, so that it's bo's move. Returns his way back.
+fn reach_the_last_move() -> Text {
+  line = return_line(start_with(["ann", "bo"])[1])
+  _ = pass_days(["ann", "bo"], 23)
+  for name in ["ann", "bo"] { _ = send(name, "fine") }
+  line
+}
+
+test "a keeper who was cut off as the season ended is shown its ending, but not seated"
+    with scenarios {
+  with_server(() => {
+    line = reach_the_last_move()
+    close("bo")
+    heard = receive("ann")
+    expect heard.contains("bo leaves the mound alone") and heard.contains("\nHatched: ")
+
+    _ = receive("bo")
+    for _ in 0..2 {
+      expect send("bo", line) == ending_in(heard) + play_again("bo")
+      expect send("bo", "look") == not_seated
+      expect receive("ann") == ""
+    }
+
+    expect join("bo").starts_with("bo joins. At gully: ann, bo.\n")
+  })
+}
+
+test "a key shows no ending once the next season starts, or the mound closes" with scenarios {
+  with_server(() => {
+    line = reach_the_last_move()
+    close("bo")
+    _ = send(
+      "ann",
+      each("start", "leave", "leave\njoin ann gully", "start\n" + "pass\n".repeat(24)),
+    )
+    _ = receive("bo")
+    reply = write_bytes("bo", "{line}\n", 1s)
+    expect reply.bytes() == no_seat_kept and reply.is_closed()
+  })
+}
+
+test "a key shows no ending to one who left, or who was there for it" with scenarios {
+  with_server(() => {
+    line = reach_the_last_move()
+    _ = send("bo", each("leave now", "quit", "pass\nleave"))
+    expect receive("ann").contains("\nHatched: ")
+    expect send("bo again", line).ends_with("with you.\n{no_seat_kept}")
+  })
+}
+
+test "a keeper whose stand-in played to the end is shown the ending" with scenarios {
+  with_server(() => {
+    line = return_line(start_with(["ann", "bo"])[1])
+    _ = pass_days(["ann", "bo"], 4)
+    close("bo")
+    heard = send("ann", "bird bo\n" + "fine\npass\nfine\n".repeat(10))
+    _ = receive("bo")
+    expect send("bo", line) == ending_in(heard) + play_again("bo")
+  })
+}
+
 // ## Connections
 
 test "typos are forgiven, but not ten in a row" with scenarios {
