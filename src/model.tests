@@ -35,7 +35,8 @@ type Room {
   mornings: List<List<Int>> = [],  // Each egg's temperature, on each morning of this season.
   sky: List<Weather> = [],         // The weather of each day of this season that has ended.
   moves: List<Move> = [],
-  charts: Map<Text, Text> = Map(),  // By name, as they were cut from the last ending.
+  charts: Map<Text, Text> = Map(),   // By name, as they were cut from the last ending.
+  endings: Map<Text, Text> = Map(),  // By key, for those who were cut off when the season ended.
   waited: Duration = 0s,
   deserted: Duration = 0s,
   is_on_a_break: Bool = false,  // Whether a quiet keeper's goodbye left nobody here.
@@ -76,7 +77,9 @@ pub fn Model.run(edit self, client: ClientId, command: Command, luck: Luck) fail
     :come_back(mound, key) => {
       edit room =
         @rooms.first_where(each_room => each_room.name == mound) else fail Refusal.wrong_key
-      if room.come_back(client, key) is some(ousted) {
+      if room.endings.get(key) is some(ending) {
+        room.said.push((client, ending))
+      } else if room.come_back(client, key) is some(ousted) {
         @send(ousted, "Your seat was taken up on another connection. Goodbye.\n")
         @dismissed.push(ousted)
       }
@@ -250,6 +253,7 @@ fn Room.act(edit self, seat: Size, action: Action, luck: Luck) fails Refusal {
       @mornings = []
       @sky = []
       @moves = []
+      @endings = Map()
       for edit keeper in @keepers {
         keeper.missed = 0
         keeper.since_fresh_start = 0s
@@ -329,6 +333,12 @@ fn Room.play(edit self, seat: Size, move: Move) fails Refusal {
   ending = chart.ending(report, @names())
   @say(ending)
   @charts = Map.of(@names(), name => (name, chart.cut_from(ending, name)))
+  for keeper in @keepers {
+    if keeper.client is none and not keeper.has_left and not keeper.is_bird {
+      @endings[keeper.key] = "{ending}\n> To play again, type: join {keeper.name} {@name}"
+    }
+  }
+
   @season = none
   @keepers.retain(keeper => keeper.client is not none or keeper.is_bird)
   @say("\n{@roll()}\n> Type start for another season.")

@@ -191,7 +191,8 @@ type Crowd {
   mishaps: Int,  // How many of a thousand events are someone leaving or being cut off.
   likes_birds: Bool,
   clients: List<ClientId>,
-  returns: List<Command> = [],  // Each way of coming back that anyone has been told.
+  returns: List<Command> = [],   // Each way of coming back that anyone has been told.
+  to_retry: List<Command> = [],  // The latest of those, to be tried once a season has ended.
   minutes_idle: Size = 0,
   dawdlers: Size = 0,  // This many of the clients, from the first, mostly keep the rest waiting.
 }
@@ -246,6 +247,7 @@ fn Crowd.next_event(edit self, state: State) -> Event {
 }
 
 fn Crowd.entry(edit self) -> Command {
+  if @to_retry.pop() is some(command) { return command }
   if not @returns.is_empty() and @rng.below(20) == 0 {
     return pick(edit @rng, @returns.last_items(8))
   }
@@ -286,6 +288,7 @@ fn Crowd.listen(edit self, edit state: State, event: Event) -> Map<ClientId, Out
     if outbox.text == "" { continue }
     for line in outbox.text.lines() {
       if line.starts_with("  return ") { @returns.push(protocol.parse(line)) }
+      if line == "> Type start for another season." { @to_retry = copy @returns.last_items(8) }
     }
 
     if outbox.is_last {
