@@ -26,6 +26,7 @@
     stops or resets the clock.
 16. **If I'm cut off for being quiet, my key gets me my own seat back** while the season is kept.
 17. **I'm never cut off for silence while the clock is still giving me time.**
+18. **No key shows an ending while a season is under way** at that mound.
 
 ## Other rules that a player would notice
 - The mound is a bed of leaves, four layers of sand for the eggs, and up to three layers of cover.
@@ -60,6 +61,10 @@
   they have no seat in the next season.
 - One who was cut off can come back with the key shown at the start, which also takes the seat from
   an old connection. Leaving is final: one who typed `leave now` or `quit` can't.
+- For one who was still cut off when a season ended, with or without a stand-in, `return` sends that
+  ending through the hatchlings, and then `> To play again, type: join bo gully`. They get no seat, stay
+  connected, and nobody else is told. It works until the next season starts or the mound closes, and
+  doesn't keep the mound open.
 - During a season, `leave` alone is refused, whoever's turn it is and whatever they hold. Like any
   refusal, it plays no card, doesn't touch the clock, and isn't one of the ten lines that close a
   connection. At any other time, it's the same as `leave now`.

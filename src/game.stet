@@ -38,8 +38,14 @@ type Seat {
 
 fn Seat.has_bird(self) -> Bool { @presence is :bird | :away(true) | :gone(true) }
 
+fn Seat.has_key(self, key: Str) -> Bool { sha256.constant_time_eq(@key.bytes, key.bytes) }
+
 // A season that has ended. It has its own list of names, since the seats may have changed hands.
-type LastSeason { report: Report, names: List<Text> }
+type LastSeason {
+  report: Report,
+  names: List<Text>,
+  missed_by: List<Seat>,  // Those who were away when it ended.
+}
 
 pub type Game {
   name: Name,
@@ -203,8 +209,7 @@ pub fn Game.come_back(edit self, client: ClientId, key: Str) -> ClientId? fails 
     any kept in old @seats { kept.key == key and kept.presence is not :gone(_) | :bird }
   }
 
-  seat = @seats.find_where(each_seat => sha256.constant_time_eq(each_seat.key.bytes, key.bytes))
-    else fail Refusal.wrong_key
+  seat = @seats.find_where(each_seat => each_seat.has_key(key)) else fail Refusal.wrong_key
   if @seats[seat].presence is :gone(_) | :bird { fail Refusal.wrong_key }
 
   before = replace(edit @seats[seat].presence, :here(client))
@@ -213,6 +218,13 @@ pub fn Game.come_back(edit self, client: ClientId, key: Str) -> ClientId? fails 
   @look(client)
   @play_on()
   if before is :here(ousted) { ousted } else { none }
+}
+
+// The last season's ending, if the keeper with this key was cut off and missed it.
+pub fn Game.missed_ending(self, key: Str) -> Text? {
+  last = try @last_season
+  keeper = try last.missed_by.first_where(seat => seat.has_key(key))
+  "{chart.ending(last.report, last.names)}\n> To play again, type: join {keeper.name} {@name}\n"
 }
 
 fn Game.seat_of(self, client: ClientId) -> Size {
@@ -456,7 +468,8 @@ fn Game.record_move(edit self, seat: Size, move: Move) fails Refusal {
   report = outcome else return @begin_day()
   @tell_everyone(chart.ending(report, @names()))
   @season = none
-  @last_season = Frozen.of(LastSeason { report, names: @names() })
+  missed_by = @seats.filter(each_seat => each_seat.presence is :away(_))
+  @last_season = Frozen.of(LastSeason { report, names: @names(), missed_by })
   @seats.retain(each_seat => each_seat.presence is :here(_) | :bird)
   @tell_everyone("\n{@roll_call()}\n> Type start for another season.")
 }

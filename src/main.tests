@@ -1381,6 +1381,39 @@ test "a keeper whose stand-in played to the end is shown the ending" with scenar
   })
 }
 
+test "a keeper who's cut off for being quiet on the last day is shown the ending" with scenarios {
+  with_patience(10s, () => {
+    _ = start_with(["ann", "zed"])
+    _ = pass_days(["ann", "zed"], 21)
+    for name in ["zed", "ann"] { _ = send(name, "fine") }
+
+    // He misses his move on day 22 and two signals, so he passes on day 24 as he's cut off.
+    for typed in ["fine", "pass\nfine"] {
+      _ = await_time_out("ann")
+      _ = send("ann", typed)
+    }
+
+    heard = await_time_out("ann")
+    goodbye = receive("zed").cut_text("You've been quiet").1 else panic("he wasn't cut off")
+    expect send("zed again", return_line(goodbye)).ends_with(ending_in(heard) + play_again("zed"))
+  })
+}
+
+test "keys that race with the next start get the whole ending before it, or nothing"
+    with scenarios {
+  with_server(() => {
+    line = reach_the_last_move()
+    close("bo")
+    answer = ending_in(receive("ann")) + play_again("bo")
+    sent: List<(Text, Text)> = [("bo", line), ("ann", "start"), ("bo again", line)]
+    for name in ["bo", "bo again"] { _ = receive(name) }
+    replies = simulate(only: [], () => tasks.map(sent, ((name, typed)) => send(name, typed)))
+    for reply in [replies[0], replies[2]] { expect reply == answer or reply == no_seat_kept }
+    expect replies[1].starts_with("ann starts the season.") and not replies[1].contains("bo")
+    expect send("bo once more", line).ends_with(no_seat_kept)
+  })
+}
+
 // ## Connections
 
 test "typos are forgiven, but not ten in a row" with scenarios {

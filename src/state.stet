@@ -212,6 +212,7 @@ fn State.drop_longest_deserted(edit self) fails Refusal {
 
 fn State.come_back(edit self, edit tx: Tx, client: ClientId, mound: Name, key: Str) fails Refusal {
   if @is_seated(client) { fail Refusal.already_seated }
+  if @games.get(mound)?.missed_ending(key) is some(ending) { return @tell(edit tx, client, ending) }
   edit kept = @games.get_to_edit(mound) else fail Refusal.wrong_key
   if kept.come_back(client, key) is some(ousted) {
     @clients.at_to_edit(ousted).mound = none
