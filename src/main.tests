@@ -1414,6 +1414,46 @@ test "keys that race with the next start get the whole ending before it, or noth
   })
 }
 
+// ## A late word
+
+const word_too_late = "! Time ran out for that word. Read the new morning, and signal again.\n"
+
+// Day 3 is the bird's turn, so day 4 begins as soon as bo's time runs out.
+fn time_bo_out_on_a_birds_turn() {
+  for name in ["ann", "bo"] { _ = join(name) }
+  _ = send("ann", "bird\nstart")
+  _ = pass_days(["ann", "bo"], 2, birds: 1)
+  _ = send("ann", "fine")
+  expect await_time_out("ann").contains("=== Day 4")
+  _ = receive("bo")
+}
+
+test "a word that's just too late isn't taken for the next day's" with scenarios {
+  with_patience(10s, () => {
+    time_bo_out_on_a_birds_turn()
+    wait(800ms)
+    expect send("bo", "hot") == word_too_late
+    expect receive("ann") == ""
+    expect send("ann", "fine") == "ann signals fine.\n"
+    wait(1700ms)
+    expect send("bo", "cold").contains("\nSignals: ann fine, bo cold, bird1 ")
+  })
+}
+
+test "a late word on the same day is refused as a second word is" with scenarios {
+  with_patience(10s, () => {
+    _ = start_with(["ann", "bo"])
+    _ = send("ann", "fine")
+    _ = await_time_out("ann")
+    _ = receive("bo")
+    expect send("bo", "hot") == "! You've had your one word for today.\n"
+
+    // The next day can also come at once on a person's turn.
+    _ = send("ann", "pass")
+    expect send("bo", "hot").ends_with(word_too_late)
+  })
+}
+
 // ## Connections
 
 test "typos are forgiven, but not ten in a row" with scenarios {
