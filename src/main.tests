@@ -1454,6 +1454,21 @@ test "a late word on the same day is refused as a second word is" with scenarios
   })
 }
 
+type PatienceInSeconds = Int where 1 <= it <= 10
+
+// A reply takes 100 ms to be seen, so bo's two words are sent 100 ms either side of the limit.
+test "whatever the patience, a word is late for three seconds or half of it, and no longer" (
+  seconds: PatienceInSeconds,
+) with scenarios {
+  with_patience(seconds * 1s, () => {
+    time_bo_out_on_a_birds_turn()
+    wait(min(3s, seconds * 500ms) - 300ms)
+    expect send("bo", "hot") == word_too_late
+    wait(100ms)
+    expect send("bo", "cold") == "bo signals cold.\n"
+  })
+}
+
 // ## Connections
 
 test "typos are forgiven, but not ten in a row" with scenarios {

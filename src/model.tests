@@ -22,7 +22,9 @@ type Keeper {
   has_left: Bool = false,
   is_bird: Bool = false,
   has_stand_in: Bool = false,
-  missed: Int = 0,                      // How many times in a row their time has run out.
+  missed: Int = 0,       // How many times in a row their time has run out.
+  grace: Duration = 0s,  // How much longer a word may be one that they meant for `silent_day`.
+  silent_day: Size = 0,
   since_fresh_start: Duration? = none,  // Since their silence was last counted afresh.
 }
 
@@ -142,10 +144,11 @@ pub fn Model.pass_time(edit self, time: Duration) {
     room.deserted += time
     for edit keeper in room.keepers {
       keeper.since_fresh_start = keeper.since_fresh_start.map(before => before + time)
+      keeper.grace -= time
     }
 
     if room.is_someone_kept_waiting() and room.waited >= @patience {
-      @dismissed.append(room.time_out())
+      @dismissed.append(room.time_out(@patience))
     }
   }
 
@@ -257,6 +260,7 @@ fn Room.act(edit self, seat: Size, action: Action, luck: Luck) fails Refusal {
       for edit keeper in @keepers {
         keeper.missed = 0
         keeper.since_fresh_start = 0s
+        keeper.grace = 0s
       }
 
       @say("{@keepers[seat].name} starts the season.")
@@ -272,6 +276,11 @@ fn Room.act(edit self, seat: Size, action: Action, luck: Luck) fails Refusal {
     :look => @show(seat, :morning)
     :signal(word) => {
       if @season is not none and @keepers.size == 1 { fail Refusal.alone }
+      keeper = @keepers[seat]
+      if @season is not none and keeper.grace > 0s and @moves.size > keeper.silent_day {
+        fail Refusal.word_too_late
+      }
+
       @signal(seat, word)
     }
     :play(move) => @play(seat, move)
@@ -371,7 +380,14 @@ fn Room.is_someone_kept_waiting(self) -> Bool {
 }
 
 // Returns the clients that it cuts off.
-fn Room.time_out(edit self) -> List<ClientId> {
+fn Room.time_out(edit self, patience: Duration) -> List<ClientId> {
+  for seat, signal in (@season else panic("there's a season")).view(0).signals {
+    if signal is none {
+      @keepers[seat].grace = if patience < 6s { patience / 2 } else { 3s }
+      @keepers[seat].silent_day = @moves.size
+    }
+  }
+
   for seat in @present().filter(seat => @owes(seat)) { @keepers[seat].missed += 1 }
 
   @say("Time is up.")

@@ -11,6 +11,7 @@ pub table Refusal  | message: Str {
   not_leaves       | "Water runs straight through sand. Name a layer of leaves."
   no_season        | "No season is under way. Type start to begin one."
   already_signaled | "You've had your one word for today."
+  word_too_late    | "Time ran out for that word. Read the new morning, and signal again."
   not_your_turn    | "It isn't your turn to tend the mound."
   signals_first    | "Everyone has to signal before a card is played."
   no_such_card     | "You don't hold that card."

@@ -221,6 +221,7 @@ fn Crowd.next_event(edit self, state: State) -> Event {
     return let_pass(1m)
   }
 
+  if @rng.below(10) == 0 { return let_pass(1s) }
   if @rng.below(200) == 0 { return let_pass(pick(edit @rng, [110m, 119m, 120m])) }
 
   client = pick(edit @rng, @clients)
