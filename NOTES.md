@@ -55,6 +55,9 @@
   reach three together are all cut off before anything more is played.
 - That count starts again when their signal or move is accepted, when they return, and when a season
   starts. Nothing else that they type changes it.
+- For three seconds after a time-out makes me silent, or half the patience if that's less, my signal for a
+  later day of that season gets `! Time ran out for that word. Read the new morning, and signal again.`
+  It changes nothing. That holds on anyone's turn, and even if I've only just returned.
 - One who returns after their stand-in has signaled is a connected person waiting, so the clock starts
   on any other connected person who still owes a signal.
 - A keeper who has left or been cut off is silent and passes, unless a bird stands in. Either way,

@@ -14,6 +14,7 @@ const time_kept_after_leaving = 10m
 const time_kept_after_quiet = 2h
 
 const max_time_outs_in_a_row = 3
+const max_word_delay = 3s  // A word that comes later than this after a time-out is a new one.
 
 // What a quiet client is told if it has no season to come back to.
 pub const plain_quiet_goodbye = "You've been quiet for too long. Goodbye.\n"
@@ -28,12 +29,16 @@ pub data Letter { to: ClientId, text: Text }
 // bird neither keeps a game going nor runs its clock.
 type Presence = here(ClientId) | away(has_stand_in: Bool) | gone(has_stand_in: Bool) | bird
 
+// A time-out made a keeper silent on this day, and their word for it may arrive until this time.
+type LateWord { day: Size, until: MonotonicTime }
+
 type Seat {
   name: Name,
   key: Text = "",
   presence: Presence,
   time_outs: Size = 0,  // Since the keeper last signaled, moved or came back, in this season.
   prompted_at: MonotonicTime? = none,  // When a season, or the clock, last started on the keeper.
+  late_word: LateWord? = none,
 }
 
 fn Seat.has_bird(self) -> Bool { @presence is :bird | :away(true) | :gone(true) }
@@ -315,6 +320,7 @@ pub fn Game.start(edit self, client: ClientId, seed: Int, now: MonotonicTime) fa
   for edit seat in @seats {
     seat.time_outs = 0
     seat.prompted_at = now
+    seat.late_word = none
   }
 
   @tell_everyone("{@seats[@seat_of(client)].name} starts the season.")
@@ -334,12 +340,21 @@ pub fn Game.look(edit self, client: ClientId) {
   @show(seat, :morning)
 }
 
-pub fn Game.signal(edit self, client: ClientId, word: Signal) fails Refusal {
+pub fn Game.signal(edit self, client: ClientId, word: Signal, now: MonotonicTime) fails Refusal {
   if @season is not none and @seats.size == 1 { fail Refusal.alone }
   seat = @seat_of(client)
+  if @is_word_late(seat, now) { fail Refusal.word_too_late }
   @seats[seat].time_outs = 0
   @record_signal(seat, word)
   @play_on()
+}
+
+// Whether a word from this seat was probably meant for a day that has since ended.
+fn Game.is_word_late(self, seat: Size, now: MonotonicTime) -> Bool {
+  @season is some(current)
+    and @seats[seat].late_word is some(late)
+    and current.day() > late.day
+    and now < late.until
 }
 
 pub fn Game.play(edit self, client: ClientId, move: Move) fails Refusal {
@@ -588,7 +603,7 @@ pub fn Game.is_overdue(self, now: MonotonicTime, patience: Duration) -> Bool {
 }
 
 // Returns a goodbye for each keeper that it cuts off.
-pub fn Game.time_out(edit self) -> List<Letter> {
+pub fn Game.time_out(edit self, now: MonotonicTime, patience: Duration) -> List<Letter> {
   // **Going quiet holds nobody up** once the time is up.
   claim if (old self).keeps_someone_waiting() { @stage() > (old self).stage() }
 
@@ -597,6 +612,9 @@ pub fn Game.time_out(edit self) -> List<Letter> {
     return []
   }
 
+  current = @season else panic("a season is under way")
+  late_word = LateWord { day: current.day(), until: now + min(max_word_delay, patience / 2) }
+  for seat in current.yet_to_signal() { @seats[seat].late_word = late_word }
   for seat in @awaited() { @seats[seat].time_outs += 1 }
 
   @tell_everyone("Time is up.")

@@ -1,4 +1,5 @@
 import random { Rng }
+import tasks
 import ./heat { degrees }
 
 type Who = Int where 0 <= it < 4
@@ -31,14 +32,17 @@ fn Game.has(self, who: Who) -> Bool { @seats.any(seat => seat.presence == :here(
 // Does what the server would, for a client that could have sent this.
 fn Game.take_step(edit self, step: Step) fails Refusal {
   match step {
-    :speak(who, word) => if @has(who) { @signal(ClientId(who), word) }
+    :speak(who, word) => if @has(who) { @signal(ClientId(who), word, Clock.monotonic()) }
     :move(who, move) => if @has(who) { @play(ClientId(who), move) }
     :look(who) => if @has(who) { @look(ClientId(who)) }
     :cut_off(who) => if @has(who) { @cut_off(ClientId(who)) }
     :come_back(who) => if not @has(who) { _ = @come_back(ClientId(who), "key{who}") }
     :leave(who) => if @has(who) { @leave(ClientId(who)) }
     :stand_in(who) => if @here_count() > 0 { @stand_in("k{who}") }
-    :time_out => if @is_anyone_waiting() { _ = @time_out() }
+    :time_out => if @is_anyone_waiting() {
+      _ = @time_out(Clock.monotonic(), 2m)
+      _ = tasks.sleep(3s)  // So that the next word isn't refused as late.
+    }
     :finish_day => for _ in 0..2 {
       if @season is not none and @here_count() > 0 {
         @move_on()
@@ -89,7 +93,7 @@ test "for a whole season, each keeper is sent just their own egg's reading" (see
 
 test "a keeper who comes back to a deserted mound isn't left waiting for the others" {
   var game = four_keepers(1)
-  game.signal(ClientId(1), :fine)
+  game.signal(ClientId(1), :fine, Clock.monotonic())
   for who in [1, 2, 3, 0] { game.cut_off(ClientId(who)) }
   expect game.view(1).day == 0
 

@@ -1454,6 +1454,18 @@ test "a late word on the same day is refused as a second word is" with scenarios
   })
 }
 
+test "a word for a new season isn't late for the last one" with scenarios {
+  with_patience(10s, () => {
+    for name in ["ann", "bo"] { _ = join(name) }
+    _ = send("ann", "bird\nstart")
+    _ = pass_days(["ann", "bo"], 23, birds: 1)
+    _ = send("ann", "fine")
+    expect await_time_out("ann").contains("\nHatched: ")
+    expect send("bo", "hot").ends_with("! No season is under way. Type start to begin one.\n")
+    expect send("bo", "start\nhot").ends_with("bo signals hot.\n")
+  })
+}
+
 type PatienceInSeconds = Int where 1 <= it <= 10
 
 // A reply takes 100 ms to be seen, so bo's two words are sent 100 ms either side of the limit.

@@ -180,7 +180,7 @@ fn State.act(edit self, edit tx: Tx, client: ClientId, action: Action) fails Ref
   match action {
     :start => current.start(client, Random.below(Int.max_value()), Clock.monotonic())
     :look => current.look(client)
-    :signal(word) => current.signal(client, word)
+    :signal(word) => current.signal(client, word, Clock.monotonic())
     :play(move) => current.play(client, move)
     :add_bird => current.add_bird()
     :shoo => current.shoo()
@@ -255,7 +255,7 @@ pub fn keep_time(patience: Duration) {
     for mound in overdue {
       // A bug in one game mustn't end the others.
       tasks.isolated(() => {
-        shared_state.change(Shared, (state, tx) => state.time_out(edit tx, mound, now, patience))
+        shared_state.change(Shared, (state, tx) => state.time_out(edit tx, mound, patience))
       }) catch why {
         Log.line("couldn't move a game on: {why}")
       }
@@ -263,11 +263,13 @@ pub fn keep_time(patience: Duration) {
   }
 }
 
-fn State.time_out(edit self, edit tx: Tx, mound: Name, now: MonotonicTime, patience: Duration) {
+fn State.time_out(edit self, edit tx: Tx, mound: Name, patience: Duration) {
+  now = Clock.monotonic()
+
   // The late keeper may have answered, or everyone left, since the game was found.
   edit late = @games.get_to_edit(mound) else return
   if not late.is_overdue(now, patience) { return }
-  goodbyes = late.time_out()
+  goodbyes = late.time_out(now, patience)
   @settle(edit tx, mound)
   for goodbye in goodbyes { @unseat(edit tx, goodbye) }
 }
