@@ -315,16 +315,15 @@ fn Game.birds_move(self, seat: Size) -> Move fails nothing uses nothing {
 
 pub fn Game.start(edit self, client: ClientId, seed: Int, now: MonotonicTime) fails Refusal {
   if @season is not none { fail Refusal.under_way }
+  @seats = @seats.map(seat => Seat { ..seat, time_outs: 0, prompted_at: now, late_word: none })
   @season = Season(@seats.size, seed)
   @last_season = none
-  for edit seat in @seats {
-    seat.time_outs = 0
-    seat.prompted_at = now
-    seat.late_word = none
-  }
-
   @tell_everyone("{@seats[@seat_of(client)].name} starts the season.")
   for seat in 0..@seats.size { @tell(seat, "If you're cut off, {@way_back(seat)}") }
+
+  prove @season is some(fresh)
+    and fresh.day() == 0
+    and every at: Int { fresh.owes_signal(at) == (0 <= at < @seats.size) }
 
   @begin_day()
 
@@ -422,6 +421,11 @@ fn Game.begin_day(edit self) {
 
   // **No bird speaks for a person at dawn.**
   claim if @seats.size > 1 { @people_owe_as_in(old self) }
+  claim if @seats.size == 1 and old @season is some(was) {
+    @season is some(now) and every other: Int {
+      now.owes_signal(other) == (other != 0 and was.owes_signal(other))
+    }
+  }
 
   // A lone keeper has nobody to signal to, and goes straight to the move.
   if @seats.size == 1 { @signal_at_dawn(0, :silent) }
