@@ -65,6 +65,13 @@ pub type Game {
   // No old season is kept while another is under way.
   claim @season is none or @last_season is none
 
+  // **The clock prompts each keeper that it waits for,** as it starts.
+  claim if @waiting_since is some(since) {
+    @season is some(current) and every at, seat in @seats {
+      if current.waits_for(at) { seat.prompted_at == since }
+    }
+  }
+
   // **Going away holds nobody up.**
   claim every pub method {
     if succeeds and not (old self).is_stuck() { not @is_stuck() }
@@ -123,6 +130,15 @@ pub spec fn Game.has_keeper(self, client: ClientId) -> Bool {
 
 pub spec fn Game.is_played_by(self, client: ClientId) -> Bool {
   @season is not none and @has_keeper(client)
+}
+
+// Whether the clock is waiting for this client, and has run for less than `limit`.
+pub spec fn Game.is_timing(self, client: ClientId, now: MonotonicTime, limit: Duration) -> Bool {
+  @waiting_since is some(since)
+    and now - since < limit
+    and @season is some(current)
+    and @seats.find_where(seat => seat.presence == :here(client)) is some(at)
+    and current.waits_for(at)
 }
 
 // A season that has ended is further on than any that hasn't.
@@ -289,7 +305,7 @@ pub fn Game.stand_in(edit self, name: Str) fails Refusal {
 fn Game.last_bird(self) -> Size? { @seats.find_last_where(seat => seat.presence is :bird) }
 
 fn Game.fly_off(edit self, seat: Size) {
-  require @seats[seat].presence is :bird
+  require @season is none, @seats[seat].presence is :bird
 
   name = @seats.remove(seat).name
   @tell_everyone("{name} flies off. {@roll_call()}")
@@ -417,6 +433,7 @@ pub fn Game.chart_for(self, client: ClientId, keeper: Name?) -> Text fails Refus
 // ## The course of a day
 
 fn Game.begin_day(edit self) {
+  proved require @waiting_since is none
   claim @is_same_day_as(old self)
 
   // **No bird speaks for a person at dawn.**
@@ -438,6 +455,7 @@ fn Game.begin_day(edit self) {
 
 // This isn't announced, since the morning shows it.
 fn Game.signal_at_dawn(edit self, seat: Size, word: Signal) {
+  proved require @waiting_since is none
   claim @seats == old @seats
   claim old @season is some(was)
     and @season is some(now)
@@ -560,16 +578,20 @@ pub fn Game.note_time(edit self, now: MonotonicTime) {
   claim @waiting_since
     == if @keeps_someone_waiting() { (old @waiting_since) else now } else { none }
 
-  @waiting_since = if @is_anyone_waiting() { @waiting_since else now } else { none }
   @deserted_since = if @here_count() == 0 { @deserted_since else now } else { none }
-  if @waiting_since is some(since) {
-    for seat in @awaited() { @seats[seat].prompted_at = since }
+  if not @is_anyone_waiting() {
+    @waiting_since = none
+  } else if @waiting_since is none {
+    for seat in @awaited() { @seats[seat].prompted_at = now }
+    @waiting_since = now
   }
 }
 
 // A keeper's silence is counted afresh when they're prompted. Returns how much of `limit` that
 // leaves them, if any.
 pub fn Game.silence_left(self, client: ClientId, now: MonotonicTime, limit: Duration) -> Duration? {
+  claim if @is_timing(client, now, limit) { result is not none }
+
   silence = now - try @seats[@seat_of(client)].prompted_at
   if silence < limit { limit - silence } else { none }
 }

@@ -54,6 +54,11 @@ pub fn State.disconnect(edit self, edit tx: Tx, client: ClientId) {
 // For a client that has sent nothing for `limit`. If its game has prompted it since, it stays, and
 // this returns how much longer it has.
 pub fn State.cut_off_quiet(edit self, edit tx: Tx, client: ClientId, limit: Duration) -> Duration? {
+  // **Silence never cuts off a keeper while the clock is giving them time.**
+  claim before Game.cut_off_quiet(current, quiet) {
+    last Game.silence_left(now: now) returned _ and not current.is_timing(quiet, now, limit)
+  }
+
   mound = @clients.at(client).mound else {
     @dismiss(edit tx, client, game.plain_quiet_goodbye)
     return none

@@ -58,7 +58,11 @@ pub fn handle_connection(edit connection: listener.Connection, patience: Duratio
 
 // A keeper who has signaled may have to wait out the other signals and the move, so this has to be
 // well over twice the patience.
-fn idle_time_seated(patience: Duration) -> Duration { max(min_idle_time_seated, patience * 4) }
+fn idle_time_seated(patience: Duration) -> Duration {
+  claim result >= patience
+
+  max(min_idle_time_seated, patience * 4)
+}
 
 // Returns none as soon as there's something to send.
 fn read_line_or_wake(
