@@ -83,6 +83,7 @@ pub type Game {
     cut_off,
     cut_off_quiet,
     send_away,
+    send_away_dawdlers,
     mark_away,
     come_back,
     time_out,
@@ -90,6 +91,11 @@ pub type Game {
     every client: ClientId {
       if (old self).has_keeper(client) { @has_keeper(client) }
     }
+  }
+
+  // **A seat is kept for one who's cut off,** while the season lasts. For time_out, see its claims.
+  claim every method except [time_out] {
+    if old @season is not none and @season is not none { @keeps_seats_of(old self) }
   }
 
   // **The last season's charts are kept until the next starts,** whoever comes or goes.
@@ -121,6 +127,15 @@ spec fn Game.people_owe_as_in(self, before: Game) -> Bool {
     @season is some(now) and every at, seat in @seats {
       if seat.presence is :here(_) { now.owes_signal(at) == was.owes_signal(at) }
     }
+  }
+}
+
+// Whether each seat still has its name and key, and none that was being kept has been given up.
+spec fn Game.keeps_seats_of(self, before: Game) -> Bool {
+  @seats.size == before.seats.size and every at, was in before.seats {
+    @seats[at].name == was.name
+      and @seats[at].key == was.key
+      and if was.presence is :away(_) { @seats[at].presence is :away(_) | :here(_) }
   }
 }
 
@@ -197,6 +212,11 @@ pub fn Game.cut_off(edit self, client: ClientId) {
 
 // Returns the client's goodbye.
 pub fn Game.cut_off_quiet(edit self, client: ClientId) -> Letter {
+  // **Being quiet doesn't give a seat up,** and a season that it deserts is kept for two hours.
+  claim if @season is not none {
+    @seats[(old self).seat_of(client)].presence is :away(_) and @time_kept == 2h
+  }
+
   if @season is none {
     @leave(client)
     return Letter { to: client, text: plain_quiet_goodbye }
@@ -228,6 +248,12 @@ pub fn Game.come_back(edit self, client: ClientId, key: Str) -> ClientId? fails 
   // **A seat is only given back for a key,** and never if it was left or is a bird's.
   claim if succeeds {
     any kept in old @seats { kept.key == key and kept.presence is not :gone(_) | :bird }
+  }
+
+  // **The key of a seat that's being kept gets that seat.** Its keeper's return may end the season.
+  claim if (old @seats).find_where(kept => kept.key == key) is some(at)
+      and (old @seats)[at].presence is :away(_) {
+    succeeds and if @season is not none { @seats[at].presence == :here(client) }
   }
 
   seat = @seats.find_where(each_seat => each_seat.has_key(key)) else fail Refusal.wrong_key
@@ -525,6 +551,7 @@ fn Game.awaited(self) -> List<Size> {
 // Stops waiting: those who owe a signal are silent, or else the keeper on duty passes, unless
 // a bird has that seat.
 fn Game.move_on(edit self) {
+  claim if @season is not none { @seats == old @seats }
   claim @stage() > (old self).stage()
 
   // **No bird plays for a person who's here,** even once their time is up.
@@ -557,6 +584,7 @@ fn Game.move_on(edit self) {
 
 // Plays for birds and the absent, until the season waits for someone who's here.
 fn Game.play_on(edit self) {
+  claim if @season is not none { @seats == old @seats }
   claim not @is_stuck()
   claim @stage() >= (old self).stage()
 
@@ -620,6 +648,10 @@ fn Game.is_anyone_waiting(self) -> Bool {
 }
 
 pub fn Game.is_overdue(self, now: MonotonicTime, patience: Duration) -> Bool {
+  claim if @waiting_since is none {
+    result == (@deserted_since is some(left_at) and now - left_at >= @time_kept)
+  }
+
   claim if @deserted_since is none {
     result == (@waiting_since is some(since) and now - since >= patience)
   }
@@ -633,20 +665,59 @@ pub fn Game.time_out(edit self, now: MonotonicTime, patience: Duration) -> List<
   // **Going quiet holds nobody up** once the time is up.
   claim if (old self).keeps_someone_waiting() { @stage() > (old self).stage() }
 
+  // **It unseats a keeper just if their time has now run out three times,** and keeps their seat.
+  claim if (old self).keeps_someone_waiting() and old @season is some(was) {
+    every at, seat in old @seats {
+      if seat.presence is :here(client) {
+        is_third = seat.time_outs + (if was.waits_for(at) { 1 } else { 0 }) >= 3
+        (is_third or @has_keeper(client))
+          and if is_third and @season is not none { @seats[at].presence is :away(_) }
+      }
+    }
+  }
+
+  claim if (old self).keeps_someone_waiting() and @season is not none { @keeps_seats_of(old self) }
+
   if @here_count() == 0 {
     for edit seat in @seats { seat.presence = :gone(false) }
     return []
   }
 
-  current = @season else panic("a season is under way")
-  late_word = LateWord { day: current.day(), until: now + min(max_word_delay, patience / 2) }
-  for seat in current.yet_to_signal() { @seats[seat].late_word = late_word }
-  for seat in @awaited() { @seats[seat].time_outs += 1 }
-
+  @note_late_keepers(now + min(max_word_delay, patience / 2))
   @tell_everyone("Time is up.")
   @move_on()
   @play_on()
   if @season is none { return [] }
+
+  goodbyes = @send_away_dawdlers()
+  @play_on()
+  goodbyes
+}
+
+// A word from one who owes a signal may still arrive until that time.
+fn Game.note_late_keepers(edit self, until: MonotonicTime) {
+  claim identical(self, Game { ..old self, seats: @seats })
+  claim @season is some(current) and every at, was in old @seats {
+    @seats[at].presence == was.presence
+      and @seats[at].time_outs == was.time_outs + if current.waits_for(at) { 1 } else { 0 }
+  }
+
+  current = @season else panic("a season is under way")
+  (late, silent, late_word) =
+    (@awaited(), current.yet_to_signal(), LateWord { day: current.day(), until })
+  for at, edit seat in @seats {
+    if late.has(at) { seat.time_outs += 1 }
+    if silent.has(at) { seat.late_word = late_word }
+  }
+}
+
+// Returns their goodbyes.
+fn Game.send_away_dawdlers(edit self) -> List<Letter> {
+  claim identical(@season, old @season) and @seats.size == old @seats.size
+  claim every at, was in old @seats {
+    @seats[at].presence
+      == if was.time_outs >= 3 and was.presence is :here(_) { :away(false) } else { was.presence }
+  }
 
   var goodbyes = List<Letter>()
   for seat in 0..@seats.size {
@@ -655,7 +726,6 @@ pub fn Game.time_out(edit self, now: MonotonicTime, patience: Duration) -> List<
     }
   }
 
-  @play_on()
   goodbyes
 }
 
