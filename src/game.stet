@@ -269,6 +269,11 @@ pub fn Game.come_back(edit self, client: ClientId, key: Str) -> ClientId? fails 
 
 // The last season's ending, if the keeper with this key was cut off and missed it.
 pub fn Game.missed_ending(self, key: Str) -> Text? {
+  // **No key shows an ending while a season is under way.**
+  claim if @season is not none { result is none }
+  claim (result is not none)
+    == (@last_season is some(last) and any seat in last.missed_by { seat.key == key })
+
   last = try @last_season
   keeper = try last.missed_by.first_where(seat => seat.has_key(key))
   "{chart.ending(last.report, last.names)}\n> To play again, type: join {keeper.name} {@name}\n"
@@ -382,11 +387,14 @@ pub fn Game.look(edit self, client: ClientId) {
 }
 
 pub fn Game.signal(edit self, client: ClientId, word: Signal, now: MonotonicTime) fails Refusal {
+  // **A refused word changes nothing,** whether it's late or a second one.
+  claim if fails { identical(self, old self) }
+
   if @season is not none and @seats.size == 1 { fail Refusal.alone }
   seat = @seat_of(client)
   if @is_word_late(seat, now) { fail Refusal.word_too_late }
-  @seats[seat].time_outs = 0
   @record_signal(seat, word)
+  @seats[seat].time_outs = 0
   @play_on()
 }
 
@@ -495,6 +503,7 @@ fn Game.signal_at_dawn(edit self, seat: Size, word: Signal) {
 }
 
 fn Game.record_signal(edit self, seat: Size, word: Signal) fails Refusal {
+  claim if fails { identical(self, old self) }
   claim if succeeds {
     old @season is some(was)
       and @season is some(now)
@@ -520,6 +529,11 @@ fn Game.record_move(edit self, seat: Size, move: Move) fails Refusal {
   // **What's kept for charts is what the ending was drawn from.**
   claim after chart.ending(report, names) returned _ {
     @last_season is some(last) and last.report == report and last.names == names
+  }
+
+  // **The ending is kept for just those who were cut off.**
+  claim if succeeds and @last_season is some(last) {
+    last.missed_by == (old @seats).filter(each_seat => each_seat.presence is :away(_))
   }
 
   edit current = @season else fail Refusal.no_season

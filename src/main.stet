@@ -3,6 +3,7 @@ import cli
 import net
 import tasks
 import server/listener
+import ./chart
 import ./game
 import ./season
 import ./state { Shared }
@@ -19,6 +20,9 @@ claim never uses season.Season.view except [
 // An egg's past is only ever taken for its own keeper's chart, and a chart only to answer `chart`.
 claim never uses season.Season.past except [game.Game.chart_for]
 claim never uses game.Game.chart_for except [state.State.send_chart]
+
+// An ending is only ever drawn as its season ends, or for a key that missed it.
+claim never uses chart.ending except [game.Game.record_move, game.Game.missed_ending]
 
 type Patience = Duration where it >= 1s
 

@@ -119,6 +119,15 @@ spec fn State.has_seat_at(self, client: ClientId, mound: Name) -> Bool {
     and current.has_keeper(client)
 }
 
+// Whether nothing has changed since `before` but this client's outbox.
+spec fn State.only_told(self, client: ClientId, before: State) -> Bool {
+  identical(@games, before.games)
+    and @clients.get(client)?.mound == before.clients.get(client)?.mound
+    and every other: ClientId {
+      other == client or @clients.get(other) == before.clients.get(other)
+    }
+}
+
 pub fn State.run(edit self, edit tx: Tx, client: ClientId, command: Command) fails Refusal {
   // **Goodbye is final,** though more lines may have arrived before the connection closes.
   claim if (old self).is_dismissed(client) { succeeds and identical(self, old self) }
@@ -138,13 +147,7 @@ pub fn State.run(edit self, edit tx: Tx, client: ClientId, command: Command) fai
   }
 
   // **Asking for a chart changes no game or clock,** and nobody else is sent anything.
-  claim if command is :chart(_) {
-    identical(@games, old @games)
-      and @clients.get(client)?.mound == (old @clients).get(client)?.mound
-      and every other: ClientId {
-        other == client or @clients.get(other) == (old @clients).get(other)
-      }
-  }
+  claim if command is :chart(_) { @only_told(client, old self) }
 
   if @is_dismissed(client) { return }
   match command {
@@ -216,6 +219,9 @@ fn State.drop_longest_deserted(edit self) fails Refusal {
 }
 
 fn State.come_back(edit self, edit tx: Tx, client: ClientId, mound: Name, key: Str) fails Refusal {
+  // **Being shown an ending gives no seat and changes no game,** and nobody else is sent anything.
+  claim if (old @games).get(mound)?.missed_ending(key) is not none { @only_told(client, old self) }
+
   if @is_seated(client) { fail Refusal.already_seated }
   if @games.get(mound)?.missed_ending(key) is some(ending) { return @tell(edit tx, client, ending) }
   edit kept = @games.get_to_edit(mound) else fail Refusal.wrong_key
