@@ -1,5 +1,6 @@
 // Plays whole seasons against the built server, at many mounds at once, over real sockets. Then it
-// has 5,000 players there at once, and last fills it with as many mounds as it holds.
+// has 5,000 players there at once, and last fills it with as many mounds as it holds. On a
+// second server with little patience, keepers walk away and come back for the ending.
 // The program's path is in PROGRAM, and a free port in PORT.
 import exec
 import net
@@ -121,20 +122,49 @@ fn fill_server(port: net.Port) {
   }
 }
 
-fn main() {
+// Zed types nothing after he has joined, and is cut off on day 2. Ann plays on without him.
+fn walk_away(port: net.Port, mound: Int) {
+  (zed, ann) = (net.connect("127.0.0.1", port), net.connect("127.0.0.1", port))
+  zed.add("join zed w{mound}\n".bytes)
+  _ = read_until(zed, "zed joins.")
+  ann.add("join ann w{mound}\nstart\nfine\n".bytes)
+  _ = read_until(ann, "=== Day 2")
+  ann.add("fine\n".bytes)
+  _ = read_until(ann, "Type bird zed for a stand-in.")
+  goodbye = read_until(zed, "\nGoodbye.\n").cut_text("quiet for too long").1 else panic("no reason")
+  if zed.next() is not none { panic("zed is still connected") }
+
+  ann.add(("pass\n" + "fine\nfine\npass\n".repeat(11)).bytes)
+  seen = read_until(ann, "another season")
+  back = net.connect("127.0.0.1", port)
+  back.add("{goodbye.lines()[1]}\n".bytes)
+  answer = read_until(back, "> To play again, type: join zed w{mound}\n").cut_text("> To play").0
+  ending = answer.cut_text("=== The season is over ===").1 else panic("there's no ending")
+  if not seen.contains("{ending}\nAt w{mound}: ann.") { panic("the ending isn't the one ann saw") }
+}
+
+fn with_server<E>(port: net.Port, patience: Str, work: fn() fails E) {
   program = Env.get("PROGRAM") else panic("PROGRAM isn't set")
-  port = settings.port("PORT") else panic("PORT isn't set")
-  command = exec.any_program(program, ["--listen", "127.0.0.1:{port}"])
+  command = exec.any_program(program, ["--listen", "127.0.0.1:{port}", "--patience", patience])
   :started(server) = exec.start(command, exec.Start { output: :pipe, error: :inherit })
     else panic("the server didn't start")
   if Exec.stream(server, :output)?.next() is none { panic("the server didn't start") }
 
-  skies = tasks.map_index(mounds, mound => play_season(port, mound))
-
-  // One pair could be alike by chance.
-  if Set.of(skies).size < mounds - 1 { panic("seasons have the same weather") }
-
-  play_in_a_crowd(port)
-  fill_server(port)
+  work()
   if exec.stop(server, :term, 10s) is not :exited(0) { panic("the server didn't stop cleanly") }
+}
+
+fn main() {
+  port = settings.port("PORT") else panic("PORT isn't set")
+  with_server(port, "2m", () => {
+    skies = tasks.map_index(mounds, mound => play_season(port, mound))
+
+    // One pair could be alike by chance.
+    if Set.of(skies).size < mounds - 1 { panic("seasons have the same weather") }
+
+    play_in_a_crowd(port)
+    fill_server(port)
+  })
+
+  with_server(port, "1s", () => { _ = tasks.map_index(mounds, mound => walk_away(port, mound)) })
 }
