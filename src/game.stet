@@ -708,7 +708,8 @@ pub fn Game.time_out(edit self, now: MonotonicTime, patience: Duration) -> List<
   goodbyes
 }
 
-// A word from one who owes a signal may still arrive until that time.
+// Counts a time-out against each keeper who's awaited. A word that one owes may arrive `until`
+// then.
 fn Game.note_late_keepers(edit self, until: MonotonicTime) {
   claim identical(self, Game { ..old self, seats: @seats })
   claim @season is some(current) and every at, was in old @seats {
@@ -717,15 +718,15 @@ fn Game.note_late_keepers(edit self, until: MonotonicTime) {
   }
 
   current = @season else panic("a season is under way")
-  (late, silent, late_word) =
-    (@awaited(), current.yet_to_signal(), LateWord { day: current.day(), until })
+  late_word = LateWord { day: current.day(), until }
+  (late, silent) = (@awaited(), current.yet_to_signal())
   for at, edit seat in @seats {
     if late.has(at) { seat.time_outs += 1 }
     if silent.has(at) { seat.late_word = late_word }
   }
 }
 
-// Returns their goodbyes.
+// Cuts off each keeper whose time has run out too often, and returns their goodbyes.
 fn Game.send_away_dawdlers(edit self) -> List<Letter> {
   claim identical(@season, old @season) and @seats.size == old @seats.size
   claim every at, was in old @seats {
