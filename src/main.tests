@@ -1297,6 +1297,22 @@ test "silence that's counted afresh has the same limit, wherever the input stopp
   })
 }
 
+test "silence isn't counted afresh for a move that only a cut-off keeper would wait for"
+    with scenarios {
+  with_patience(10s, () => {
+    line = return_line(start_with(["zed", "ann"])[1])
+    _ = send("ann", "fine")
+    for _ in 0..2 { _ = await_time_out("ann") }
+
+    // Day 2 is ann's turn, but zed is cut off before the clock can start on her move.
+    _ = send("ann", "fine")
+    since = Clock.monotonic()
+    expect await_time_out("ann").ends_with(zed_cut_off)
+    wait(30m + 1s - (Clock.monotonic() - since))
+    expect receive("ann") == quiet_goodbye(line)
+  })
+}
+
 test "a shutdown says goodbye to a keeper whose silence was counted afresh" with scenarios {
   with_server(() => {
     _ = join("ann")

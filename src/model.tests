@@ -392,7 +392,7 @@ fn Room.time_out(edit self, patience: Duration) -> List<ClientId> {
 
   @say("Time is up.")
   @stop_waiting()
-  @catch_up()
+  @skip_the_absent()
   if @season is none { return [] }
 
   var clients = List<ClientId>()
@@ -413,9 +413,12 @@ fn Room.stop_waiting(edit self) {
   }
 }
 
-fn Room.catch_up(edit self) {
+fn Room.skip_the_absent(edit self) {
   while @is_someone_kept_waiting() and not @present().any(seat => @owes(seat)) { @stop_waiting() }
+}
 
+fn Room.catch_up(edit self) {
+  @skip_the_absent()
   if not @is_someone_kept_waiting() { @waited = 0s }
   for seat in 0..@keepers.size {
     if @is_someone_kept_waiting() and @owes(seat) { @keepers[seat].since_fresh_start = @waited }
