@@ -296,6 +296,33 @@ test "a wrong key, or the key of a keeper who left, gets no seat" with scenarios
   })
 }
 
+test "a seated keeper's return is refused, whether the key is wrong or another's" with scenarios {
+  with_server(() => {
+    bos_line = return_line(start_with(["ann", "bo"])[1])
+    for line in ["return gully 00", "{bos_line}"] {
+      expect send("ann", line) == "! You're already at a mound. Type leave first.\n"
+    }
+
+    expect not write_bytes("ann", "", 1s).is_closed()
+    expect receive("bo") == ""
+  })
+}
+
+test "after the ending, a key in capitals still takes its seat from an old connection"
+    with scenarios {
+  with_server(() => {
+    line = return_line(start_with(["ann", "bo"])[1])
+    expect pass_days(["ann", "bo"], 24).contains("\nHatched: ")
+    _ = receive("bo again")
+    expect send("bo again", line.upper_ascii()) == "bo is back.\nAt gully: ann, bo.\n{start_prompt}"
+    expect receive("ann") == "bo is back.\n"
+    goodbye = write_bytes("bo", "", 1s)
+    expect goodbye.bytes() == "Your seat was taken up on another connection. Goodbye.\n"
+    expect goodbye.is_closed()
+    expect send("bo again", "chart").starts_with("bo's egg, in layer 2 ")
+  })
+}
+
 test "of several connections with one key, just one keeps the seat" with scenarios {
   with_server(() => {
     line = return_line(start_with(["ann", "bo"])[0])
@@ -1059,6 +1086,31 @@ test "a season is kept for ten minutes after a hang-up, even one that follows a 
   })
 }
 
+test "a hang-up that follows another keeper's quiet goodbye leaves ten minutes" with scenarios {
+  with_server(() => {
+    line = return_line(start_with(["ann", "bo"])[0])
+    wait(20m)
+    _ = send("bo", "look")
+    wait(10m)
+    expect receive("ann") == quiet_goodbye(line)
+    close("bo")
+    wait(12m)
+    expect send("ann again", line).ends_with(no_seat_kept)
+  })
+}
+
+test "a quiet goodbye that follows another keeper's hang-up leaves two hours for both"
+    with scenarios {
+  with_server(() => {
+    lines = start_with(["ann", "bo"]).map(morning => return_line(morning))
+    close("bo")
+    wait(30m)
+    expect receive("ann") == bo_cut_off + quiet_goodbye(lines[0])
+    wait(110m)
+    expect send("bo again", lines[1]).contains("bo is back.\n\n=== Day 1 of 24")
+  })
+}
+
 type People = Int where 1 <= it <= 4
 type DaysPlayed = Int where 0 <= it < 24
 type MinutesAway = Int where 0 <= it < 119
@@ -1363,6 +1415,20 @@ test "a keeper who was cut off as the season ended is shown its ending, but not 
   })
 }
 
+test "a key shows its ending though a newcomer has taken the name" with scenarios {
+  with_server(() => {
+    line = reach_the_last_move()
+    close("bo")
+    ending = ending_in(receive("ann"))
+    expect send("newcomer", "join bo gully").contains("bo joins. At gully: ann, bo.\n")
+    for name in ["ann", "bo"] { _ = receive(name) }
+
+    expect send("bo", line) == ending + play_again("bo")
+    expect receive("ann") == "" and receive("newcomer") == ""
+    expect join("bo") == "! Someone at that mound has that name.\n"
+  })
+}
+
 test "a key shows no ending once the next season starts, or the mound closes" with scenarios {
   with_server(() => {
     line = reach_the_last_move()
@@ -1434,25 +1500,37 @@ test "keys that race with the next start get the whole ending before it, or noth
 
 const word_too_late = "! Time ran out for that word. Read the new morning, and signal again.\n"
 
-// Day 3 is the bird's turn, so day 4 begins as soon as bo's time runs out.
-fn time_bo_out_on_a_birds_turn() {
+// Day 3 is the bird's turn, so day 4 begins as soon as bo's time runs out. Returns his way back.
+fn time_bo_out_on_a_birds_turn() -> Text {
   for name in ["ann", "bo"] { _ = join(name) }
   _ = send("ann", "bird\nstart")
+  line = return_line(receive("bo"))
   _ = pass_days(["ann", "bo"], 2, birds: 1)
   _ = send("ann", "fine")
   expect await_time_out("ann").contains("=== Day 4")
   _ = receive("bo")
+  line
 }
 
 test "a word that's just too late isn't taken for the next day's" with scenarios {
   with_patience(10s, () => {
-    time_bo_out_on_a_birds_turn()
+    _ = time_bo_out_on_a_birds_turn()
     wait(800ms)
     expect send("bo", "hot") == word_too_late
     expect receive("ann") == ""
     expect send("ann", "fine") == "ann signals fine.\n"
     wait(1700ms)
     expect send("bo", "cold").contains("\nSignals: ann fine, bo cold, bird1 ")
+  })
+}
+
+test "a word is late even on a new connection" with scenarios {
+  with_patience(10s, () => {
+    line = time_bo_out_on_a_birds_turn()
+    expect send("bo again", line).contains("bo is back.\n\n=== Day 4")
+    expect send("bo again", "hot") == word_too_late
+    wait(4s)
+    expect send("bo again", "hot") == "bo signals hot.\n"
   })
 }
 
@@ -1489,7 +1567,7 @@ test "whatever the patience, a word is late for three seconds or half of it, and
   seconds: PatienceInSeconds,
 ) with scenarios {
   with_patience(seconds * 1s, () => {
-    time_bo_out_on_a_birds_turn()
+    _ = time_bo_out_on_a_birds_turn()
     wait(min(3s, seconds * 500ms) - 300ms)
     expect send("bo", "hot") == word_too_late
     wait(100ms)
@@ -1506,6 +1584,37 @@ test "typos are forgiven, but not ten in a row" with scenarios {
     expect send("ann", "what\n".repeat(9)).count("! That isn't a command.") == 9
     reply = write_bytes("ann", "what\n", 1s)
     expect reply.bytes() == "! Too many mistakes. Goodbye.\n" and reply.is_closed()
+  })
+}
+
+test "an empty line doesn't start the count of typos again, but a refused command does"
+    with scenarios {
+  with_server(() => {
+    _ = receive("ann")
+    (line, answer, last_answer, is_closed) = each(
+      ("", "", "! Too many mistakes. Goodbye.\n", true),
+      ("look", not_seated, "! That isn't a command. Type help for the list.\n", false),
+    )
+    expect send("ann", "what\n".repeat(8) + "what").count("! That isn't a command.") == 9
+    expect send("ann", line) == answer
+    reply = write_bytes("ann", "what\n", 1s)
+    expect reply.bytes() == last_answer and reply.is_closed() == is_closed
+  })
+}
+
+test "during a season, ten typos or an overlong line cut a keeper off, who can return"
+    with scenarios {
+  with_server(() => {
+    line = return_line(start_with(["ann", "bo"])[1])
+    morning = send("bo", "look")
+    (typed, goodbye) = each(
+      ("what\n".repeat(10), "! Too many mistakes. Goodbye.\n"),
+      ("x".repeat(257) + "\n", "! That line is too long. Goodbye.\n"),
+    )
+    reply = write_bytes("bo", typed, 1s)
+    expect reply.bytes().ends_with(goodbye) and reply.is_closed()
+    expect receive("ann") == bo_cut_off
+    expect send("bo again", line).ends_with("bo is back.\n{morning}")
   })
 }
 
