@@ -1,6 +1,5 @@
 // The keepers at one mound, and what each is told. Nothing here waits or reaches a connection.
 // A method that fails may have made edits, so its caller has to work on a draft.
-import sha256
 import ./bird
 import ./cards { Move, Signal }
 import ./chart
@@ -8,6 +7,7 @@ import ./protocol { Name }
 import ./refusal { Refusal }
 import ./screen
 import ./season { Report, Season, max_keepers }
+import ./seat { ClientId, Keeper, LateWord, Seat, Timing }
 
 // How long a season is kept with nobody connected, by how its last person went.
 const time_kept_after_leaving = 10m
@@ -19,37 +19,14 @@ const max_word_delay = 3s  // A word that comes later than this after a time-out
 // What a quiet client is told if it has no season to come back to.
 pub const plain_quiet_goodbye = "You've been quiet for too long. Goodbye.\n"
 
-pub type ClientId = distinct Int
-
 // Whole lines for one client.
 pub data Letter { to: ClientId, text: Text }
-
-// A keeper who goes during a season leaves a seat behind, since the egg is still there. One who's
-// away was cut off, and can come back with the seat's key. Only a connected person is here, so a
-// bird neither keeps a game going nor runs its clock.
-type Presence = here(ClientId) | away(has_stand_in: Bool) | gone(has_stand_in: Bool) | bird
-
-// A time-out made a keeper silent on this day, and their word for it may arrive until this time.
-type LateWord { day: Size, until: MonotonicTime }
-
-type Seat {
-  name: Name,
-  key: Text = "",
-  presence: Presence,
-  time_outs: Size = 0,  // Since the keeper last signaled, moved or came back, in this season.
-  prompted_at: MonotonicTime? = none,  // When a season, or the clock, last started on the keeper.
-  late_word: LateWord? = none,
-}
-
-fn Seat.has_bird(self) -> Bool { @presence is :bird | :away(true) | :gone(true) }
-
-fn Seat.has_key(self, key: Str) -> Bool { sha256.constant_time_eq(@key.bytes, key.bytes) }
 
 // A season that has ended. It has its own list of names, since the seats may have changed hands.
 type LastSeason {
   report: Report,
   names: List<Text>,
-  missed_by: List<Seat>,  // Those who were away when it ended.
+  missed_by: List<Keeper>,  // Those who were away when it ended.
 }
 
 pub type Game {
@@ -68,7 +45,7 @@ pub type Game {
   // **The clock prompts each keeper that it waits for,** as it starts.
   claim if @waiting_since is some(since) {
     @season is some(current) and every at, seat in @seats {
-      if current.waits_for(at) { seat.prompted_at == since }
+      if current.waits_for(at) { seat.timing.prompted_at == since }
     }
   }
 
@@ -130,11 +107,10 @@ spec fn Game.people_owe_as_in(self, before: Game) -> Bool {
   }
 }
 
-// Whether each seat still has its name and key, and none that was being kept has been given up.
+// Whether each seat still has its keeper, and none that was being kept has been given up.
 spec fn Game.keeps_seats_of(self, before: Game) -> Bool {
   @seats.size == before.seats.size and every at, was in before.seats {
-    @seats[at].name == was.name
-      and @seats[at].key == was.key
+    @seats[at].keeper == was.keeper
       and if was.presence is :away(_) { @seats[at].presence is :away(_) | :here(_) }
   }
 }
@@ -185,14 +161,14 @@ pub fn Game.join(edit self, client: ClientId, name: Name, key: Str) fails Refusa
   if @season is not none { fail Refusal.under_way }
   if @has_name(name) { fail Refusal.name_taken }
   if @seats.size >= max_keepers { @fly_off(@last_bird() else fail Refusal.mound_full) }
-  @seats.push(Seat { name, key, presence: :here(client) })
+  @seats.push(Seat { keeper: Keeper { name, key }, presence: :here(client) })
   hint = if @seats.size == 1 { "Type bird to add a computer keeper.\n" } else { "" }
   @tell_everyone("{name} joins. {@roll_call()}\n{hint}{start_prompt}")
 }
 
 pub fn Game.leave(edit self, client: ClientId) {
   seat = @seat_of(client)
-  name = @seats[seat].name
+  name = @seats[seat].keeper.name
   if @season is none {
     _ = @seats.remove(seat)
     return @tell_everyone("{name} leaves. {@roll_call()}")
@@ -234,7 +210,7 @@ fn Game.send_away(edit self, seat: Size, client: ClientId) -> Letter {
 }
 
 fn Game.mark_away(edit self, seat: Size, time_kept: Duration) {
-  name = @seats[seat].name
+  name = @seats[seat].keeper.name
   @seats[seat].presence = :away(false)
   @time_kept = time_kept
   @tell_everyone(
@@ -247,21 +223,23 @@ fn Game.mark_away(edit self, seat: Size, time_kept: Duration) {
 pub fn Game.come_back(edit self, client: ClientId, key: Str) -> ClientId? fails Refusal {
   // **A seat is only given back for a key,** and never if it was left or is a bird's.
   claim if succeeds {
-    any kept in old @seats { kept.key == key and kept.presence is not :gone(_) | :bird }
+    any kept in old @seats {
+      kept.keeper.key == key and kept.presence is not :gone(_) | :bird
+    }
   }
 
   // **The key of a seat that's being kept gets that seat.** Its keeper's return may end the season.
-  claim if (old @seats).find_where(kept => kept.key == key) is some(at)
+  claim if (old @seats).find_where(kept => kept.keeper.key == key) is some(at)
       and (old @seats)[at].presence is :away(_) {
     succeeds and if @season is not none { @seats[at].presence == :here(client) }
   }
 
-  seat = @seats.find_where(each_seat => each_seat.has_key(key)) else fail Refusal.wrong_key
+  seat = @seats.find_where(each_seat => each_seat.keeper.has_key(key)) else fail Refusal.wrong_key
   if @seats[seat].presence is :gone(_) | :bird { fail Refusal.wrong_key }
 
   before = replace(edit @seats[seat].presence, :here(client))
-  @seats[seat].time_outs = 0
-  @tell_everyone("{@seats[seat].name} is back.")
+  @seats[seat].timing.time_outs = 0
+  @tell_everyone("{@seats[seat].keeper.name} is back.")
   @look(client)
   @play_on()
   if before is :here(ousted) { ousted } else { none }
@@ -272,10 +250,10 @@ pub fn Game.missed_ending(self, key: Str) -> Text? {
   // **No key shows an ending while a season is under way.**
   claim if @season is not none { result is none }
   claim (result is not none)
-    == (@last_season is some(last) and any seat in last.missed_by { seat.key == key })
+    == (@last_season is some(last) and any absent in last.missed_by { absent.key == key })
 
   last = try @last_season
-  keeper = try last.missed_by.first_where(seat => seat.has_key(key))
+  keeper = try last.missed_by.first_where(absent => absent.has_key(key))
   "{chart.ending(last.report, last.names)}\n> To play again, type: join {keeper.name} {@name}\n"
 }
 
@@ -287,7 +265,7 @@ fn Game.is_here(self, seat: Size) -> Bool { @seats[seat].presence is :here(_) }
 
 fn Game.here_count(self) -> Size { @seats.count(seat => seat.presence is :here(_)) }
 
-fn Game.has_name(self, name: Str) -> Bool { @seats.any(seat => seat.name == name) }
+fn Game.has_name(self, name: Str) -> Bool { @seats.any(seat => seat.keeper.name == name) }
 
 // ## Birds
 
@@ -298,7 +276,7 @@ pub fn Game.add_bird(edit self) fails Refusal {
   while @has_name("bird{number}") { number += 1 }
 
   name: Name = "bird{number}"
-  @seats.push(Seat { name, presence: :bird })
+  @seats.push(Seat { keeper: Keeper { name }, presence: :bird })
   @tell_everyone("{name} flies in. {@roll_call()}")
 }
 
@@ -318,7 +296,8 @@ pub fn Game.stand_in(edit self, name: Str) fails Refusal {
   }
 
   if @season is none { fail Refusal.no_season }
-  seat = @seats.find_where(each_seat => each_seat.name == name) else fail Refusal.needs_no_bird
+  seat =
+    @seats.find_where(each_seat => each_seat.keeper.name == name) else fail Refusal.needs_no_bird
   @seats[seat].presence = match @seats[seat].presence {
     :away(false) => :away(true)
     :gone(false) => :gone(true)
@@ -338,7 +317,7 @@ fn Game.last_bird(self) -> Size? { @seats.find_last_where(seat => seat.presence 
 fn Game.fly_off(edit self, seat: Size) {
   require @season is none, @seats[seat].presence is :bird
 
-  name = @seats.remove(seat).name
+  name = @seats.remove(seat).keeper.name
   @tell_everyone("{name} flies off. {@roll_call()}")
 }
 
@@ -362,10 +341,10 @@ fn Game.birds_move(self, seat: Size) -> Move fails nothing uses nothing {
 
 pub fn Game.start(edit self, client: ClientId, seed: Int, now: MonotonicTime) fails Refusal {
   if @season is not none { fail Refusal.under_way }
-  @seats = @seats.map(seat => Seat { ..seat, time_outs: 0, prompted_at: now, late_word: none })
+  for edit seat in @seats { seat.timing = Timing { prompted_at: now } }
   @season = Season(@seats.size, seed)
   @last_season = none
-  @tell_everyone("{@seats[@seat_of(client)].name} starts the season.")
+  @tell_everyone("{@seats[@seat_of(client)].keeper.name} starts the season.")
   for seat in 0..@seats.size { @tell(seat, "If you're cut off, {@way_back(seat)}") }
 
   prove @season is some(fresh)
@@ -394,14 +373,14 @@ pub fn Game.signal(edit self, client: ClientId, word: Signal, now: MonotonicTime
   seat = @seat_of(client)
   if @is_word_late(seat, now) { fail Refusal.word_too_late }
   @record_signal(seat, word)
-  @seats[seat].time_outs = 0
+  @seats[seat].timing.time_outs = 0
   @play_on()
 }
 
 // Whether a word from this seat was probably meant for a day that has since ended.
 fn Game.is_word_late(self, seat: Size, now: MonotonicTime) -> Bool {
   @season is some(current)
-    and @seats[seat].late_word is some(late)
+    and @seats[seat].timing.late_word is some(late)
     and current.day() > late.day
     and now < late.until
 }
@@ -413,7 +392,7 @@ pub fn Game.play(edit self, client: ClientId, move: Move) fails Refusal {
   }
 
   seat = @seat_of(client)
-  @seats[seat].time_outs = 0
+  @seats[seat].timing.time_outs = 0
   @record_move(seat, move)
   @play_on()
 }
@@ -423,15 +402,15 @@ pub fn Game.play(edit self, client: ClientId, move: Move) fails Refusal {
 // The chart of the egg with this name, or else the client's own. It's for that client alone.
 pub fn Game.chart_for(self, client: ClientId, keeper: Name?) -> Text fails Refusal uses nothing {
   spec mine = @seat_of(client)
-  spec wanted = keeper else @seats[mine].name
+  spec wanted = keeper else @seats[mine].keeper.name
 
   // **During a season, I get my own egg's chart, and no other.**
   claim if @season is some(current) {
     if current.day() == 0 {
       fails :nothing_to_chart
-    } else if wanted == @seats[mine].name {
+    } else if wanted == @seats[mine].keeper.name {
       succeeds and result == chart.draw(current.past(mine), wanted)
-    } else if any other in @seats { other.name == wanted } {
+    } else if any other in @seats { other.keeper.name == wanted } {
       fails :not_your_egg
     } else {
       fails :no_such_egg
@@ -450,7 +429,7 @@ pub fn Game.chart_for(self, client: ClientId, keeper: Name?) -> Text fails Refus
   claim if @season is none and @last_season is none { fails :nothing_to_chart }
 
   seat = @seat_of(client)
-  name = keeper else @seats[seat].name
+  name = keeper else @seats[seat].keeper.name
   if @last_season is some(last) {
     return chart.draw(last.report.past(last.names.find(name) else fail Refusal.no_such_egg), name)
   }
@@ -460,7 +439,7 @@ pub fn Game.chart_for(self, client: ClientId, keeper: Name?) -> Text fails Refus
   if not @has_name(name) { fail Refusal.no_such_egg }
 
   // A chart tells an egg's temperatures, which are its keeper's secret until the season ends.
-  if name != @seats[seat].name { fail Refusal.not_your_egg }
+  if name != @seats[seat].keeper.name { fail Refusal.not_your_egg }
   chart.draw(current.past(seat), name)
 }
 
@@ -516,7 +495,7 @@ fn Game.record_signal(edit self, seat: Size, word: Signal) fails Refusal {
   edit current = @season else fail Refusal.no_season
   current.signal(seat, word)
   if not current.yet_to_signal().is_empty() {
-    return @tell_everyone(screen.word(@seats[seat].name, word))
+    return @tell_everyone(screen.word(@seats[seat].keeper.name, word))
   }
 
   @waiting_since = none
@@ -533,19 +512,20 @@ fn Game.record_move(edit self, seat: Size, move: Move) fails Refusal {
 
   // **The ending is kept for just those who were cut off.**
   claim if succeeds and @last_season is some(last) {
-    last.missed_by == (old @seats).filter(each_seat => each_seat.presence is :away(_))
+    last.missed_by
+      == (old @seats).filter(each_seat => each_seat.presence is :away(_)).map(away => away.keeper)
   }
 
   edit current = @season else fail Refusal.no_season
   current.play(seat, move)
   outcome = current.report()
   @waiting_since = none
-  @tell_everyone(screen.deed(@seats[seat].name, move))
+  @tell_everyone(screen.deed(@seats[seat].keeper.name, move))
 
   report = outcome else return @begin_day()
   @tell_everyone(chart.ending(report, @names()))
   @season = none
-  missed_by = @seats.filter(each_seat => each_seat.presence is :away(_))
+  missed_by = @seats.filter(each_seat => each_seat.presence is :away(_)).map(away => away.keeper)
   @last_season = Frozen.of(LastSeason { report, names: @names(), missed_by })
   @seats.retain(each_seat => each_seat.presence is :here(_) | :bird)
   @tell_everyone("\n{@roll_call()}\n> Type start for another season.")
@@ -624,7 +604,7 @@ pub fn Game.note_time(edit self, now: MonotonicTime) {
   if not @is_anyone_waiting() {
     @waiting_since = none
   } else if @waiting_since is none {
-    for seat in @awaited() { @seats[seat].prompted_at = now }
+    for seat in @awaited() { @seats[seat].timing.prompted_at = now }
     @waiting_since = now
   }
 }
@@ -634,7 +614,7 @@ pub fn Game.note_time(edit self, now: MonotonicTime) {
 pub fn Game.silence_left(self, client: ClientId, now: MonotonicTime, limit: Duration) -> Duration? {
   claim if @is_timing(client, now, limit) { result is not none }
 
-  silence = now - try @seats[@seat_of(client)].prompted_at
+  silence = now - try @seats[@seat_of(client)].timing.prompted_at
   if silence < limit { limit - silence } else { none }
 }
 
@@ -683,7 +663,7 @@ pub fn Game.time_out(edit self, now: MonotonicTime, patience: Duration) -> List<
   claim if (old self).keeps_someone_waiting() and old @season is some(was) {
     every at, seat in old @seats {
       if seat.presence is :here(client) {
-        is_third = seat.time_outs + (if was.waits_for(at) { 1 } else { 0 }) >= 3
+        is_third = seat.timing.time_outs + (if was.waits_for(at) { 1 } else { 0 }) >= 3
         (is_third or @has_keeper(client))
           and if is_third and @season is not none { @seats[at].presence is :away(_) }
       }
@@ -714,15 +694,16 @@ fn Game.note_late_keepers(edit self, until: MonotonicTime) {
   claim identical(self, Game { ..old self, seats: @seats })
   claim @season is some(current) and every at, was in old @seats {
     @seats[at].presence == was.presence
-      and @seats[at].time_outs == was.time_outs + if current.waits_for(at) { 1 } else { 0 }
+      and @seats[at].timing.time_outs
+        == was.timing.time_outs + if current.waits_for(at) { 1 } else { 0 }
   }
 
   current = @season else panic("a season is under way")
   late_word = LateWord { day: current.day(), until }
   (late, silent) = (@awaited(), current.yet_to_signal())
   for at, edit seat in @seats {
-    if late.has(at) { seat.time_outs += 1 }
-    if silent.has(at) { seat.late_word = late_word }
+    if late.has(at) { seat.timing.time_outs += 1 }
+    if silent.has(at) { seat.timing.late_word = late_word }
   }
 }
 
@@ -731,12 +712,17 @@ fn Game.send_away_dawdlers(edit self) -> List<Letter> {
   claim identical(@season, old @season) and @seats.size == old @seats.size
   claim every at, was in old @seats {
     @seats[at].presence
-      == if was.time_outs >= 3 and was.presence is :here(_) { :away(false) } else { was.presence }
+      == if was.timing.time_outs >= 3 and was.presence is :here(_) {
+        :away(false)
+      } else {
+        was.presence
+      }
   }
 
   var goodbyes = List<Letter>()
   for seat in 0..@seats.size {
-    if @seats[seat].time_outs >= max_time_outs_in_a_row and @seats[seat].presence is :here(client) {
+    if @seats[seat].timing.time_outs >= max_time_outs_in_a_row
+        and @seats[seat].presence is :here(client) {
       goodbyes.push(@send_away(seat, client))
     }
   }
@@ -751,7 +737,7 @@ const start_prompt = "> Type start once everyone is here."
 fn stand_in_hint(name: Str) -> Text { "Type bird {name} for a stand-in." }
 
 fn Game.way_back(self, seat: Size) -> Text {
-  "connect again and type:\n  return {@name} {@seats[seat].key}"
+  "connect again and type:\n  return {@name} {@seats[seat].keeper.key}"
 }
 
 // This is the only code that may take a view for a person, as main.stet claims. It may not fail or
@@ -769,7 +755,7 @@ fn Game.show(edit self, seat: Size, page: screen.Page) fails nothing uses nothin
   @tell(seat, screen.draw(page, current.view(seat), @names()))
 }
 
-fn Game.names(self) -> List<Text> { @seats.map(seat => "{seat.name}") }
+fn Game.names(self) -> List<Text> { @seats.map(seat => "{seat.keeper.name}") }
 
 fn Game.roll_call(self) -> Text { "At {@name}: {@names().join(", ")}." }
 

@@ -4,12 +4,12 @@
 import ./bird
 import ./cards { Move, Signal }
 import ./chart
-import ./game { ClientId }
 import ./help
 import ./protocol { Action, Command, Name }
 import ./refusal { Refusal }
 import ./screen
 import ./season { Past, Season }
+import ./seat { ClientId }
 import ./weather { Weather }
 
 // The random values that the server drew for a command.

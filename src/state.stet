@@ -3,10 +3,11 @@
 import codec
 import shared_state { SharedState, Table, Tx, Visitor }
 import tasks
-import ./game { ClientId, Game, Letter }
+import ./game { Game, Letter }
 import ./help
 import ./protocol { Action, Command, Name }
 import ./refusal { Refusal }
+import ./seat { ClientId }
 
 const max_games = 5_000
 const max_outbox_size = 32 << 10  // A client that falls further behind is disconnected.

@@ -3,9 +3,10 @@ import net
 import shared_state
 import tasks
 import server/listener
-import ./game { ClientId }
+import ./game
 import ./help
 import ./protocol
+import ./seat { ClientId }
 import ./state { Shared }
 
 const max_line_size = 256
