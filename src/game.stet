@@ -3,6 +3,7 @@
 import ./bird
 import ./cards { Move, Signal }
 import ./chart
+import ./news
 import ./protocol { Name }
 import ./refusal { Refusal }
 import ./screen
@@ -15,9 +16,6 @@ const time_kept_after_quiet = 2h
 
 const max_time_outs_in_a_row = 3
 const max_word_delay = 3s  // A word that comes later than this after a time-out is a new one.
-
-// What a quiet client is told if it has no season to come back to.
-pub const plain_quiet_goodbye = "You've been quiet for too long. Goodbye.\n"
 
 // Whole lines for one client.
 pub data Letter { to: ClientId, text: Text }
@@ -162,8 +160,7 @@ pub fn Game.join(edit self, client: ClientId, name: Name, key: Str) fails Refusa
   if @has_name(name) { fail Refusal.name_taken }
   if @seats.size >= max_keepers { @fly_off(@last_bird() else fail Refusal.mound_full) }
   @seats.push(Seat { keeper: Keeper { name, key }, presence: :here(client) })
-  hint = if @seats.size == 1 { "Type bird to add a computer keeper.\n" } else { "" }
-  @tell_everyone("{name} joins. {@roll_call()}\n{hint}{start_prompt}")
+  @tell_everyone(news.joins(name, @roll_call(), is_first: @seats.size == 1))
 }
 
 pub fn Game.leave(edit self, client: ClientId) {
@@ -171,12 +168,12 @@ pub fn Game.leave(edit self, client: ClientId) {
   name = @seats[seat].keeper.name
   if @season is none {
     _ = @seats.remove(seat)
-    return @tell_everyone("{name} leaves. {@roll_call()}")
+    return @tell_everyone(news.leaves_mound(name, @roll_call()))
   }
 
   @seats[seat].presence = :gone(false)
   @time_kept = time_kept_after_leaving
-  @tell_everyone("{name} leaves, and the season goes on.\n{stand_in_hint(name)}")
+  @tell_everyone(news.leaves_season(name))
   @play_on()
 }
 
@@ -195,7 +192,7 @@ pub fn Game.cut_off_quiet(edit self, client: ClientId) -> Letter {
 
   if @season is none {
     @leave(client)
-    return Letter { to: client, text: plain_quiet_goodbye }
+    return letter(client, news.plain_quiet_goodbye)
   }
 
   goodbye = @send_away(@seat_of(client), client)
@@ -206,16 +203,14 @@ pub fn Game.cut_off_quiet(edit self, client: ClientId) -> Letter {
 // Keeps the seat of a keeper who has been quiet during a season, and returns their goodbye.
 fn Game.send_away(edit self, seat: Size, client: ClientId) -> Letter {
   @mark_away(seat, time_kept_after_quiet)
-  letter(client, "You've been quiet for too long. To come back, {@way_back(seat)}\nGoodbye.")
+  letter(client, news.quiet_goodbye(@name, @seats[seat].keeper.key))
 }
 
 fn Game.mark_away(edit self, seat: Size, time_kept: Duration) {
   name = @seats[seat].keeper.name
   @seats[seat].presence = :away(false)
   @time_kept = time_kept
-  @tell_everyone(
-    "{name} was cut off, and may come back. The season goes on.\n{stand_in_hint(name)}"
-  )
+  @tell_everyone(news.is_cut_off(name))
 }
 
 // A connection can die unnoticed, so the key also takes a seat from a client that seems to be here.
@@ -239,7 +234,7 @@ pub fn Game.come_back(edit self, client: ClientId, key: Str) -> ClientId? fails 
 
   before = replace(edit @seats[seat].presence, :here(client))
   @seats[seat].timing.time_outs = 0
-  @tell_everyone("{@seats[seat].keeper.name} is back.")
+  @tell_everyone(news.is_back(@seats[seat].keeper.name))
   @look(client)
   @play_on()
   if before is :here(ousted) { ousted } else { none }
@@ -254,7 +249,7 @@ pub fn Game.missed_ending(self, key: Str) -> Text? {
 
   last = try @last_season
   keeper = try last.missed_by.first_where(absent => absent.has_key(key))
-  "{chart.ending(last.report, last.names)}\n> To play again, type: join {keeper.name} {@name}\n"
+  "{chart.ending(last.report, last.names)}\n{news.join_again(keeper.name, @name)}\n"
 }
 
 fn Game.seat_of(self, client: ClientId) -> Size {
@@ -277,7 +272,7 @@ pub fn Game.add_bird(edit self) fails Refusal {
 
   name: Name = "bird{number}"
   @seats.push(Seat { keeper: Keeper { name }, presence: :bird })
-  @tell_everyone("{name} flies in. {@roll_call()}")
+  @tell_everyone(news.flies_in(name, @roll_call()))
 }
 
 pub fn Game.shoo(edit self) fails Refusal {
@@ -304,7 +299,7 @@ pub fn Game.stand_in(edit self, name: Str) fails Refusal {
     else => fail Refusal.needs_no_bird
   }
 
-  @tell_everyone("A bird stands in for {name}.")
+  @tell_everyone(news.has_stand_in(name))
   if @season is some(current) and current.yet_to_signal().has(seat) {
     @record_signal(seat, @birds_word(seat))
   }
@@ -318,7 +313,7 @@ fn Game.fly_off(edit self, seat: Size) {
   require @season is none, @seats[seat].presence is :bird
 
   name = @seats.remove(seat).keeper.name
-  @tell_everyone("{name} flies off. {@roll_call()}")
+  @tell_everyone(news.flies_off(name, @roll_call()))
 }
 
 // These two may take a view, as main.stet claims, but all that comes of it is a word or a move.
@@ -344,8 +339,10 @@ pub fn Game.start(edit self, client: ClientId, seed: Int, now: MonotonicTime) fa
   for edit seat in @seats { seat.timing = Timing { prompted_at: now } }
   @season = Season(@seats.size, seed)
   @last_season = none
-  @tell_everyone("{@seats[@seat_of(client)].keeper.name} starts the season.")
-  for seat in 0..@seats.size { @tell(seat, "If you're cut off, {@way_back(seat)}") }
+  @tell_everyone(news.starts_season(@seats[@seat_of(client)].keeper.name))
+  for seat in 0..@seats.size {
+    @tell(seat, news.how_to_return(@name, @seats[seat].keeper.key))
+  }
 
   prove @season is some(fresh)
     and fresh.day() == 0
@@ -361,7 +358,7 @@ pub fn Game.start(edit self, client: ClientId, seed: Int, now: MonotonicTime) fa
 
 pub fn Game.look(edit self, client: ClientId) {
   seat = @seat_of(client)
-  if @season is none { return @tell(seat, "{@roll_call()}\n{start_prompt}") }
+  if @season is none { return @tell(seat, news.waiting_to_start(@roll_call())) }
   @show(seat, :morning)
 }
 
@@ -528,7 +525,7 @@ fn Game.record_move(edit self, seat: Size, move: Move) fails Refusal {
   missed_by = @seats.filter(each_seat => each_seat.presence is :away(_)).map(away => away.keeper)
   @last_season = Frozen.of(LastSeason { report, names: @names(), missed_by })
   @seats.retain(each_seat => each_seat.presence is :here(_) | :bird)
-  @tell_everyone("\n{@roll_call()}\n> Type start for another season.")
+  @tell_everyone(news.start_another(@roll_call()))
 }
 
 // The seats that the season is waiting for.
@@ -678,7 +675,7 @@ pub fn Game.time_out(edit self, now: MonotonicTime, patience: Duration) -> List<
   }
 
   @note_late_keepers(now + min(max_word_delay, patience / 2))
-  @tell_everyone("Time is up.")
+  @tell_everyone(news.time_is_up)
   @move_on()
   @play_on()
   if @season is none { return [] }
@@ -732,14 +729,6 @@ fn Game.send_away_dawdlers(edit self) -> List<Letter> {
 
 // ## Telling
 
-const start_prompt = "> Type start once everyone is here."
-
-fn stand_in_hint(name: Str) -> Text { "Type bird {name} for a stand-in." }
-
-fn Game.way_back(self, seat: Size) -> Text {
-  "connect again and type:\n  return {@name} {@seats[seat].keeper.key}"
-}
-
 // This is the only code that may take a view for a person, as main.stet claims. It may not fail or
 // use a port, since a refusal or a log line could carry the view elsewhere.
 fn Game.show(edit self, seat: Size, page: screen.Page) fails nothing uses nothing {
@@ -757,7 +746,7 @@ fn Game.show(edit self, seat: Size, page: screen.Page) fails nothing uses nothin
 
 fn Game.names(self) -> List<Text> { @seats.map(seat => "{seat.keeper.name}") }
 
-fn Game.roll_call(self) -> Text { "At {@name}: {@names().join(", ")}." }
+fn Game.roll_call(self) -> Text { news.roll_call(@name, @names()) }
 
 fn Game.tell(edit self, seat: Size, text: Str) {
   :here(client) = @seats[seat].presence else return

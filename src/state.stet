@@ -5,6 +5,7 @@ import shared_state { SharedState, Table, Tx, Visitor }
 import tasks
 import ./game { Game, Letter }
 import ./help
+import ./news
 import ./protocol { Action, Command, Name }
 import ./refusal { Refusal }
 import ./seat { ClientId }
@@ -61,7 +62,7 @@ pub fn State.cut_off_quiet(edit self, edit tx: Tx, client: ClientId, limit: Dura
   }
 
   mound = @clients.at(client).mound else {
-    @dismiss(edit tx, client, game.plain_quiet_goodbye)
+    @dismiss(edit tx, client, "{news.plain_quiet_goodbye}\n")
     return none
   }
 

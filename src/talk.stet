@@ -3,8 +3,8 @@ import net
 import shared_state
 import tasks
 import server/listener
-import ./game
 import ./help
+import ./news
 import ./protocol
 import ./seat { ClientId }
 import ./state { Shared }
@@ -97,7 +97,8 @@ pub fn send_goodbye(socket: net.Conn, reason: listener.EndReason) {
   goodbye = match reason {
     :full => "The server is full. Try again later.\n"
     :draining => "The server is shutting down. Goodbye.\n"
-    :idle => game.plain_quiet_goodbye  // A full server has evicted a client that sent nothing.
+    // A full server has evicted a client that sent nothing.
+    :idle => "{news.plain_quiet_goodbye}\n"
     :too_long => "! That line is too long. Goodbye.\n"
     :stopped(_) | :closed | :aborted => return
   }
