@@ -8,11 +8,7 @@ import ./protocol { Name }
 import ./refusal { Refusal }
 import ./screen
 import ./season { Report, Season, max_keepers }
-import ./seat { ClientId, Keeper, LateWord, Seat, Timing }
-
-// How long a season is kept with nobody connected, by how its last person went.
-const time_kept_after_leaving = 10m
-const time_kept_after_quiet = 2h
+import ./seat { ClientId, Departure, Keeper, LateWord, Presence, Seat, Timing }
 
 const max_time_outs_in_a_row = 3
 const max_word_delay = 3s  // A word that comes later than this after a time-out is a new one.
@@ -35,7 +31,7 @@ pub type Game {
   letters: List<Letter> = [],
   waiting_since: MonotonicTime? = none,  // When a keeper began to wait for the others.
   pub readonly deserted_since: MonotonicTime? = none,
-  time_kept: Duration = time_kept_after_leaving,  // Set whenever a person goes during a season.
+  last_departure: Departure = :left,  // Set whenever a person goes during a season.
 }
   // No old season is kept while another is under way.
   claim @season is none or @last_season is none
@@ -52,17 +48,9 @@ pub type Game {
     if succeeds and not (old self).is_stuck() { not @is_stuck() }
   }
 
-  // **Play unseats nobody.**
-  claim every method except [
-    leave,
-    cut_off,
-    cut_off_quiet,
-    send_away,
-    send_away_dawdlers,
-    mark_away,
-    come_back,
-    time_out,
-  ] {
+  // **Play unseats nobody.** A person only loses their seat by departing or running out of time,
+  // which both vacate it, or when their key is used on another connection.
+  claim every method except [depart, time_out, vacate, come_back] {
     every client: ClientId {
       if (old self).has_keeper(client) { @has_keeper(client) }
     }
@@ -163,54 +151,51 @@ pub fn Game.join(edit self, client: ClientId, name: Name, key: Str) fails Refusa
   @tell_everyone(news.joins(name, @roll_call(), is_first: @seats.size == 1))
 }
 
-pub fn Game.leave(edit self, client: ClientId) {
+pub fn Game.depart(edit self, client: ClientId, departure: Departure) {
+  // **Being quiet doesn't give a seat up,** and a season that it deserts is kept for two hours.
+  claim if departure is :quiet and @season is not none {
+    @seats[(old self).seat_of(client)].presence is :away(_) and @last_departure.time_kept == 2h
+  }
+
   seat = @seat_of(client)
-  name = @seats[seat].keeper.name
   if @season is none {
-    _ = @seats.remove(seat)
+    name = @seats.remove(seat).keeper.name
     return @tell_everyone(news.leaves_mound(name, @roll_call()))
   }
 
-  @seats[seat].presence = :gone(false)
-  @time_kept = time_kept_after_leaving
-  @tell_everyone(news.leaves_season(name))
+  @vacate([seat], departure)
   @play_on()
 }
 
-pub fn Game.cut_off(edit self, client: ClientId) {
-  if @season is none { return @leave(client) }
-  @mark_away(@seat_of(client), time_kept_after_leaving)
-  @play_on()
-}
+// Takes people out of their seats during a season. It plays nothing, so that those who go together
+// have all gone before the season moves on.
+fn Game.vacate(edit self, seats: [Size], departure: Departure) {
+  proved require every seat in seats { seat < @seats.size and @seats[seat].presence is :here(_) }
 
-// Returns the client's goodbye.
-pub fn Game.cut_off_quiet(edit self, client: ClientId) -> Letter {
-  // **Being quiet doesn't give a seat up,** and a season that it deserts is kept for two hours.
-  claim if @season is not none {
-    @seats[(old self).seat_of(client)].presence is :away(_) and @time_kept == 2h
+  spec vacant = if departure.can_return { Presence.away(false) } else { :gone(false) }
+  claim identical(@season, old @season) and @seats.size == old @seats.size
+  claim every at, was in old @seats {
+    @seats[at].presence == if seats.has(at) { vacant } else { was.presence }
   }
 
-  if @season is none {
-    @leave(client)
-    return letter(client, news.plain_quiet_goodbye)
+  for seat in seats {
+    name = @seats[seat].keeper.name
+    @last_departure = departure
+    if departure.can_return {
+      @seats[seat].presence = :away(false)
+      @tell_everyone(news.is_cut_off(name))
+    } else {
+      @seats[seat].presence = :gone(false)
+      @tell_everyone(news.leaves_season(name))
+    }
   }
-
-  goodbye = @send_away(@seat_of(client), client)
-  @play_on()
-  goodbye
 }
 
-// Keeps the seat of a keeper who has been quiet during a season, and returns their goodbye.
-fn Game.send_away(edit self, seat: Size, client: ClientId) -> Letter {
-  @mark_away(seat, time_kept_after_quiet)
-  letter(client, news.quiet_goodbye(@name, @seats[seat].keeper.key))
-}
-
-fn Game.mark_away(edit self, seat: Size, time_kept: Duration) {
-  name = @seats[seat].keeper.name
-  @seats[seat].presence = :away(false)
-  @time_kept = time_kept
-  @tell_everyone(news.is_cut_off(name))
+// What a client is told as it's cut off for being quiet. Ask before it goes, since its going may
+// end the season.
+pub fn Game.quiet_goodbye(self, client: ClientId) -> Letter {
+  if @season is none { return letter(client, news.plain_quiet_goodbye) }
+  letter(client, news.quiet_goodbye(@name, @seats[@seat_of(client)].keeper.key))
 }
 
 // A connection can die unnoticed, so the key also takes a seat from a client that seems to be here.
@@ -254,6 +239,11 @@ pub fn Game.missed_ending(self, key: Str) -> Text? {
 
 fn Game.seat_of(self, client: ClientId) -> Size {
   @seats.find_where(seat => seat.presence == :here(client)) else panic("the client is seated here")
+}
+
+fn Game.client_in(self, seat: Size) -> ClientId {
+  :here(client) = @seats[seat].presence else panic("the seat's keeper is here")
+  client
 }
 
 fn Game.is_here(self, seat: Size) -> Bool { @seats[seat].presence is :here(_) }
@@ -640,7 +630,7 @@ fn Game.is_anyone_waiting(self) -> Bool {
 
 pub fn Game.is_overdue(self, now: MonotonicTime, patience: Duration) -> Bool {
   claim if @waiting_since is none {
-    result == (@deserted_since is some(left_at) and now - left_at >= @time_kept)
+    result == (@deserted_since is some(left_at) and now - left_at >= @last_departure.time_kept)
   }
 
   claim if @deserted_since is none {
@@ -648,7 +638,7 @@ pub fn Game.is_overdue(self, now: MonotonicTime, patience: Duration) -> Bool {
   }
 
   @waiting_since is some(since) and now - since >= patience
-    or @deserted_since is some(left_at) and now - left_at >= @time_kept
+    or @deserted_since is some(left_at) and now - left_at >= @last_departure.time_kept
 }
 
 // Returns a goodbye for each keeper that it cuts off.
@@ -680,7 +670,9 @@ pub fn Game.time_out(edit self, now: MonotonicTime, patience: Duration) -> List<
   @play_on()
   if @season is none { return [] }
 
-  goodbyes = @send_away_dawdlers()
+  dawdlers = @dawdlers()
+  goodbyes = dawdlers.map(seat => @quiet_goodbye(@client_in(seat)))
+  @vacate(dawdlers, :quiet)
   @play_on()
   goodbyes
 }
@@ -704,27 +696,19 @@ fn Game.note_late_keepers(edit self, until: MonotonicTime) {
   }
 }
 
-// Cuts off each keeper whose time has run out too often, and returns their goodbyes.
-fn Game.send_away_dawdlers(edit self) -> List<Letter> {
-  claim identical(@season, old @season) and @seats.size == old @seats.size
-  claim every at, was in old @seats {
-    @seats[at].presence
-      == if was.timing.time_outs >= 3 and was.presence is :here(_) {
-        :away(false)
-      } else {
-        was.presence
-      }
+// The seats of the people whose time has run out too often.
+fn Game.dawdlers(self) -> List<Size> {
+  claim every at: Size {
+    result.has(at)
+      == (at < @seats.size and @seats[at].timing.time_outs >= 3 and @seats[at].presence is :here(_))
   }
 
-  var goodbyes = List<Letter>()
-  for seat in 0..@seats.size {
-    if @seats[seat].timing.time_outs >= max_time_outs_in_a_row
-        and @seats[seat].presence is :here(client) {
-      goodbyes.push(@send_away(seat, client))
-    }
+  var dawdlers = List<Size>()
+  for at, seat in @seats {
+    if seat.timing.time_outs >= max_time_outs_in_a_row and @is_here(at) { dawdlers.push(at) }
   }
 
-  goodbyes
+  dawdlers
 }
 
 // ## Telling

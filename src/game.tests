@@ -35,9 +35,9 @@ fn Game.take_step(edit self, step: Step) fails Refusal {
     :speak(who, word) => if @has(who) { @signal(ClientId(who), word, Clock.monotonic()) }
     :move(who, move) => if @has(who) { @play(ClientId(who), move) }
     :look(who) => if @has(who) { @look(ClientId(who)) }
-    :cut_off(who) => if @has(who) { @cut_off(ClientId(who)) }
+    :cut_off(who) => if @has(who) { @depart(ClientId(who), :disconnected) }
     :come_back(who) => if not @has(who) { _ = @come_back(ClientId(who), "key{who}") }
-    :leave(who) => if @has(who) { @leave(ClientId(who)) }
+    :leave(who) => if @has(who) { @depart(ClientId(who), :left) }
     :stand_in(who) => if @here_count() > 0 { @stand_in("k{who}") }
     :time_out => if @is_anyone_waiting() {
       _ = @time_out(Clock.monotonic(), 2m)
@@ -94,7 +94,7 @@ test "for a whole season, each keeper is sent just their own egg's reading" (see
 test "a keeper who comes back to a deserted mound isn't left waiting for the others" {
   var game = four_keepers(1)
   game.signal(ClientId(1), :fine, Clock.monotonic())
-  for who in [1, 2, 3, 0] { game.cut_off(ClientId(who)) }
+  for who in [1, 2, 3, 0] { game.depart(ClientId(who), :disconnected) }
   expect game.view(1).day == 0
 
   _ = game.come_back(ClientId(1), "key1")

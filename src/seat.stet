@@ -14,6 +14,14 @@ pub fn Keeper.has_key(self, key: Str) -> Bool { sha256.constant_time_eq(@key.byt
 // neither keeps a game going nor runs its clock.
 pub type Presence = here(ClientId) | away(has_stand_in: Bool) | gone(has_stand_in: Bool) | bird
 
+// How a person goes. During a season, it decides whether they can come back, and how long the
+// season is kept if they were the last.
+pub table Departure | can_return: Bool | time_kept: Duration {
+  left              | false            | 10m
+  disconnected      | true             | 10m
+  quiet             | true             | 2h
+}
+
 // A time-out made a keeper silent on this day, and their word for it may arrive until this time.
 pub data LateWord { day: Size, until: MonotonicTime }
 

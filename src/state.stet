@@ -46,7 +46,7 @@ pub fn State.connect(edit self) -> ClientId {
 // It's safe to call this twice.
 pub fn State.disconnect(edit self, edit tx: Tx, client: ClientId) {
   if @clients.get(client)?.mound is some(mound) {
-    @games.at_to_edit(mound).cut_off(client)
+    @games.at_to_edit(mound).depart(client, :disconnected)
     @settle(edit tx, mound)
   }
 
@@ -57,7 +57,7 @@ pub fn State.disconnect(edit self, edit tx: Tx, client: ClientId) {
 // this returns how much longer it has.
 pub fn State.cut_off_quiet(edit self, edit tx: Tx, client: ClientId, limit: Duration) -> Duration? {
   // **Silence never cuts off a keeper while the clock is giving them time.**
-  claim before Game.cut_off_quiet(current, quiet) {
+  claim before Game.depart(current, quiet, _) {
     last Game.silence_left(now: now) returned _ and not current.is_timing(quiet, now, limit)
   }
 
@@ -67,7 +67,8 @@ pub fn State.cut_off_quiet(edit self, edit tx: Tx, client: ClientId, limit: Dura
   }
 
   if @games.at(mound).silence_left(client, Clock.monotonic(), limit) is some(left) { return left }
-  goodbye = @games.at_to_edit(mound).cut_off_quiet(client)
+  goodbye = @games.at(mound).quiet_goodbye(client)
+  @games.at_to_edit(mound).depart(client, :quiet)
   @settle(edit tx, mound)
   @unseat(edit tx, goodbye)
   none
@@ -238,7 +239,7 @@ fn State.come_back(edit self, edit tx: Tx, client: ClientId, mound: Name, key: S
 
 fn State.leave(edit self, edit tx: Tx, client: ClientId) {
   mound = @clients.at_to_edit(client).mound.take() else panic("the client is seated")
-  @games.at_to_edit(mound).leave(client)
+  @games.at_to_edit(mound).depart(client, :left)
   @settle(edit tx, mound)
 }
 
