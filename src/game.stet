@@ -56,8 +56,8 @@ pub type Game {
     }
   }
 
-  // **A seat is kept for one who's cut off,** while the season lasts. For time_out, see its claims.
-  claim every method except [time_out] {
+  // **A seat is kept for one who's cut off,** while the season lasts.
+  claim every method {
     if old @season is not none and @season is not none { @keeps_seats_of(old self) }
   }
 
@@ -628,20 +628,23 @@ fn Game.is_anyone_waiting(self) -> Bool {
   false
 }
 
-pub fn Game.is_overdue(self, now: MonotonicTime, patience: Duration) -> Bool {
-  claim if @waiting_since is none {
-    result == (@deserted_since is some(left_at) and now - left_at >= @last_departure.time_kept)
-  }
+// Whether a season has been deserted for as long as it was to be kept.
+pub fn Game.has_expired(self, now: MonotonicTime) -> Bool {
+  claim result == (@deserted_since is some(left_at) and now - left_at >= @last_departure.time_kept)
 
-  claim if @deserted_since is none {
-    result == (@waiting_since is some(since) and now - since >= patience)
-  }
-
-  @waiting_since is some(since) and now - since >= patience
-    or @deserted_since is some(left_at) and now - left_at >= @last_departure.time_kept
+  left_at = @deserted_since else return false
+  now - left_at >= @last_departure.time_kept
 }
 
-// Returns a goodbye for each keeper that it cuts off.
+// Whether a keeper has been kept waiting for all of the patience.
+pub fn Game.is_time_up(self, now: MonotonicTime, patience: Duration) -> Bool {
+  claim result == (@waiting_since is some(since) and now - since >= patience)
+
+  since = @waiting_since else return false
+  now - since >= patience
+}
+
+// Moves on without the keepers who are late. Returns a goodbye for each one that it cuts off.
 pub fn Game.time_out(edit self, now: MonotonicTime, patience: Duration) -> List<Letter> {
   // **Going quiet holds nobody up** once the time is up.
   claim if (old self).keeps_someone_waiting() { @stage() > (old self).stage() }
@@ -655,13 +658,6 @@ pub fn Game.time_out(edit self, now: MonotonicTime, patience: Duration) -> List<
           and if is_third and @season is not none { @seats[at].presence is :away(_) }
       }
     }
-  }
-
-  claim if (old self).keeps_someone_waiting() and @season is not none { @keeps_seats_of(old self) }
-
-  if @here_count() == 0 {
-    for edit seat in @seats { seat.presence = :gone(false) }
-    return []
   }
 
   @note_late_keepers(now + min(max_word_delay, patience / 2))

@@ -258,18 +258,18 @@ fn State.settle(edit self, edit tx: Tx, mound: Name) {
 
 // ## The clock
 
-// Moves on each game that has waited too long for a keeper, until the server stops.
+// Looks at every game's clock once a second, until the server stops.
 pub fn keep_time(patience: Duration) {
   while tasks.sleep(1s) is :woke {
     now = Clock.monotonic()
-    overdue = shared_state.read(
-      Shared,
-      state => state.games.keys_where((_, each_game) => each_game.is_overdue(now, patience)),
-    )
-    for mound in overdue {
+    due = shared_state.read(Shared, state => state.games.keys_where((_, each_game) => {
+      each_game.has_expired(now) or each_game.is_time_up(now, patience)
+    }))
+
+    for mound in due {
       // A bug in one game mustn't end the others.
       tasks.isolated(() => {
-        shared_state.change(Shared, (state, tx) => state.time_out(edit tx, mound, patience))
+        shared_state.change(Shared, (state, tx) => state.check_clock(edit tx, mound, patience))
       }) catch why {
         Log.line("couldn't move a game on: {why}")
       }
@@ -277,13 +277,16 @@ pub fn keep_time(patience: Duration) {
   }
 }
 
-fn State.time_out(edit self, edit tx: Tx, mound: Name, patience: Duration) {
+// Drops a season that has been deserted for too long, or moves on one that a keeper is holding up.
+// It asks the game again, since anyone may have answered, left or come back since it was found.
+fn State.check_clock(edit self, edit tx: Tx, mound: Name, patience: Duration) {
   now = Clock.monotonic()
-
-  // The late keeper may have answered, or everyone left, since the game was found.
-  edit late = @games.get_to_edit(mound) else return
-  if not late.is_overdue(now, patience) { return }
-  goodbyes = late.time_out(now, patience)
-  @settle(edit tx, mound)
-  for goodbye in goodbyes { @unseat(edit tx, goodbye) }
+  current = @games.get(mound) else return
+  if current.has_expired(now) {
+    @games.remove(mound)
+  } else if current.is_time_up(now, patience) {
+    goodbyes = @games.at_to_edit(mound).time_out(now, patience)
+    @settle(edit tx, mound)
+    for goodbye in goodbyes { @unseat(edit tx, goodbye) }
+  }
 }

@@ -178,7 +178,7 @@ fn State.undergo(edit self, event: Event) -> Refusal? {
     }
     :drops(client) => @disconnect(edit tx, client)
     :falls_quiet(client) => _ = @cut_off_quiet(edit tx, client, silence_limit)
-    :passes(_) => for mound in @games.keys() { @time_out(edit tx, mound, patience) }
+    :passes(_) => for mound in @games.keys() { @check_clock(edit tx, mound, patience) }
   }
 
   none
