@@ -53,9 +53,11 @@ pub fn State.disconnect(edit self, edit tx: Tx, client: ClientId) {
   @clients.remove(client)
 }
 
-// For a client that has sent nothing for `limit`. If its game has prompted it since, it stays, and
-// this returns how much longer it has.
-pub fn State.cut_off_quiet(edit self, edit tx: Tx, client: ClientId, limit: Duration) -> Duration? {
+// What comes of a client's silence.
+pub type Silence = cut_off | time_left(Duration)
+
+// Cuts off a client that has sent nothing for `limit`, unless its game has prompted it since.
+pub fn State.judge_silence(edit self, edit tx: Tx, client: ClientId, limit: Duration) -> Silence {
   // **Silence never cuts off a keeper while the clock is giving them time.**
   claim before Game.depart(current, quiet, _) {
     last Game.silence_left(now: now) returned _ and not current.is_timing(quiet, now, limit)
@@ -63,15 +65,18 @@ pub fn State.cut_off_quiet(edit self, edit tx: Tx, client: ClientId, limit: Dura
 
   mound = @clients.at(client).mound else {
     @dismiss(edit tx, client, "{news.plain_quiet_goodbye}\n")
-    return none
+    return :cut_off
   }
 
-  if @games.at(mound).silence_left(client, Clock.monotonic(), limit) is some(left) { return left }
+  if @games.at(mound).silence_left(client, Clock.monotonic(), limit) is some(left) {
+    return :time_left(left)
+  }
+
   goodbye = @games.at(mound).quiet_goodbye(client)
   @games.at_to_edit(mound).depart(client, :quiet)
   @settle(edit tx, mound)
   @unseat(edit tx, goodbye)
-  none
+  :cut_off
 }
 
 pub fn State.is_seated(self, client: ClientId) -> Bool { @clients.get(client)?.mound is not none }

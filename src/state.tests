@@ -32,7 +32,7 @@ test "a season that's kept for a quiet keeper makes way like any other" {
   var state = State {}, tx = Tx.for_test()
   quiet = state.play_alone(edit tx, "first")
   _ = tasks.sleep(30m)
-  expect state.cut_off_quiet(edit tx, quiet, 30m) is none
+  expect state.judge_silence(edit tx, quiet, 30m) is :cut_off
   _ = tasks.sleep(1s)
   state.disconnect(edit tx, state.play_alone(edit tx, "second"))
   state.drop_longest_deserted()
@@ -177,7 +177,7 @@ fn State.undergo(edit self, event: Event) -> Refusal? {
       self = draft
     }
     :drops(client) => @disconnect(edit tx, client)
-    :falls_quiet(client) => _ = @cut_off_quiet(edit tx, client, silence_limit)
+    :falls_quiet(client) => _ = @judge_silence(edit tx, client, silence_limit)
     :passes(_) => for mound in @games.keys() { @check_clock(edit tx, mound, patience) }
   }
 

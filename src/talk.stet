@@ -37,7 +37,13 @@ pub fn handle_connection(edit connection: listener.Connection, patience: Duratio
     connection.send(outbox.text)
     if outbox.is_last { return }
 
-    line = read_line_or_wake(edit connection, guest.client, patience) else continue
+    limit = silence_limit(guest.client, patience)
+    input = read_line_or_wake(edit connection, guest.client, limit) catch :idle {
+      handle_silence(edit connection, guest.client, limit)
+      continue
+    }
+
+    line = input else continue
     if line.trim().is_empty() { continue }
     command = protocol.parse(line) catch typo {
       typos += 1
@@ -57,6 +63,11 @@ pub fn handle_connection(edit connection: listener.Connection, patience: Duratio
   }
 }
 
+fn silence_limit(client: ClientId, patience: Duration) -> Duration {
+  is_seated = shared_state.read(Shared, shared => shared.is_seated(client))
+  if is_seated { idle_time_seated(patience) } else { idle_time_unseated }
+}
+
 // A keeper who has signaled may have to wait out the other signals and the move, so this has to be
 // well over twice the patience.
 fn idle_time_seated(patience: Duration) -> Duration {
@@ -65,26 +76,31 @@ fn idle_time_seated(patience: Duration) -> Duration {
   max(min_idle_time_seated, patience * 4)
 }
 
-// Returns none as soon as there's something to send.
+// Returns none as soon as there's something to send. Fails with :idle once the client has sent
+// nothing for `limit`.
 fn read_line_or_wake(
   edit connection: listener.Connection,
   client: ClientId,
-  patience: Duration,
+  limit: Duration,
 ) -> List<u8>? {
-  is_seated = shared_state.read(Shared, shared => shared.is_seated(client))
-  limit = if is_seated { idle_time_seated(patience) } else { idle_time_unseated }
   connection.idle_timeout = limit
   connection.mark_idle()
-  key = state.output_key(client)
-  connection.read_line_or(max_line_size, key, () => has_output(client)) catch :idle {
-    left =
-      try shared_state.change(Shared, (shared, tx) => shared.cut_off_quiet(edit tx, client, limit))
+  connection.read_line_or(max_line_size, state.output_key(client), () => has_output(client))
+}
 
-    // The listener only counts from the last input, so wait out the rest here. If nothing arrives,
-    // the next read fails at once, and the game is asked again.
-    connection.idle_timeout = forever
-    _ = connection.wait_for_more_input_or(key, left, () => has_output(client))
-    none
+// The listener only counts silence from the last input, but a game may have counted it afresh.
+fn handle_silence(edit connection: listener.Connection, client: ClientId, limit: Duration) {
+  match shared_state.change(Shared, (shared, tx) => shared.judge_silence(edit tx, client, limit)) {
+    :cut_off => {}  // The goodbye is in the outbox.
+    :time_left(left) => {
+      // If nothing arrives, the next read fails at once, and the game is asked again.
+      connection.idle_timeout = forever
+      _ = connection.wait_for_more_input_or(
+        state.output_key(client),
+        left,
+        () => has_output(client),
+      )
+    }
   }
 }
 
