@@ -199,8 +199,8 @@ pub fn Game.quiet_goodbye(self, client: ClientId) -> Letter {
 }
 
 // A connection can die unnoticed, so the key also takes a seat from a client that seems to be here.
-// Returns that client.
-pub fn Game.come_back(edit self, client: ClientId, key: Str) -> ClientId? fails Refusal {
+// Returns the goodbye for that client.
+pub fn Game.come_back(edit self, client: ClientId, key: Str) -> Letter? fails Refusal {
   // **A seat is only given back for a key,** and never if it was left or is a bird's.
   claim if succeeds {
     any kept in old @seats {
@@ -222,7 +222,7 @@ pub fn Game.come_back(edit self, client: ClientId, key: Str) -> ClientId? fails 
   @tell_everyone(news.is_back(@seats[seat].keeper.name))
   @look(client)
   @play_on()
-  if before is :here(ousted) { ousted } else { none }
+  if before is :here(ousted) { letter(ousted, news.seat_taken_up) } else { none }
 }
 
 // The last season's ending, if the keeper with this key was cut off and missed it.

@@ -52,6 +52,8 @@ pub fn join_again(name: Str, mound: Str) -> Text { "> To play again, type: join 
 
 // ## Goodbyes
 
+pub const seat_taken_up = "Your seat was taken up on another connection. Goodbye."
+
 // For a quiet client that has no season to come back to.
 pub const plain_quiet_goodbye = "You've been quiet for too long. Goodbye."
 

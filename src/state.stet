@@ -233,10 +233,7 @@ fn State.come_back(edit self, edit tx: Tx, client: ClientId, mound: Name, key: S
   if @is_seated(client) { fail Refusal.already_seated }
   if @games.get(mound)?.missed_ending(key) is some(ending) { return @tell(edit tx, client, ending) }
   edit kept = @games.get_to_edit(mound) else fail Refusal.wrong_key
-  if kept.come_back(client, key) is some(ousted) {
-    @clients.at_to_edit(ousted).mound = none
-    @dismiss(edit tx, ousted, "Your seat was taken up on another connection. Goodbye.\n")
-  }
+  if kept.come_back(client, key) is some(goodbye) { @unseat(edit tx, goodbye) }
 
   @clients.at_to_edit(client).mound = mound
   @settle(edit tx, mound)
