@@ -218,7 +218,7 @@ pub fn Game.come_back(edit self, client: ClientId, key: Str) -> Letter? fails Re
   if @seats[seat].presence is :gone(_) | :bird { fail Refusal.wrong_key }
 
   before = replace(edit @seats[seat].presence, :here(client))
-  @seats[seat].timing.time_outs = 0
+  @forgive_time_outs(client)
   @tell_everyone(news.is_back(@seats[seat].keeper.name))
   @look(client)
   @play_on()
@@ -360,7 +360,7 @@ pub fn Game.signal(edit self, client: ClientId, word: Signal, now: MonotonicTime
   seat = @seat_of(client)
   if @is_word_late(seat, now) { fail Refusal.word_too_late }
   @record_signal(seat, word)
-  @seats[seat].timing.time_outs = 0
+  @forgive_time_outs(client)
   @play_on()
 }
 
@@ -373,14 +373,16 @@ fn Game.is_word_late(self, seat: Size, now: MonotonicTime) -> Bool {
 }
 
 pub fn Game.play(edit self, client: ClientId, move: Move) fails Refusal {
+  // **A refused move changes nothing.**
+  claim if fails { identical(self, old self) }
+
   // **Nobody plays another's turn.**
   claim if succeeds {
     old @season is some(was) and (old @seats)[was.on_duty()].presence == :here(client)
   }
 
-  seat = @seat_of(client)
-  @seats[seat].timing.time_outs = 0
-  @record_move(seat, move)
+  @record_move(@seat_of(client), move)
+  @forgive_time_outs(client)
   @play_on()
 }
 
@@ -690,6 +692,12 @@ fn Game.note_late_keepers(edit self, until: MonotonicTime) {
     if late.has(at) { seat.timing.time_outs += 1 }
     if silent.has(at) { seat.timing.late_word = late_word }
   }
+}
+
+// For a keeper whose signal or move has been accepted, or who has come back. It looks their seat
+// up, since a move that ends the season may have renumbered it.
+fn Game.forgive_time_outs(edit self, client: ClientId) {
+  @seats[@seat_of(client)].timing.time_outs = 0
 }
 
 // The seats of the people whose time has run out too often.
