@@ -23,7 +23,8 @@ pub table card_for(move: Move) -> Card? {
   :pass     => none
 }
 
-// `silent` stands in for a keeper who didn't answer.
+// Nobody can type `silent`. It's put down to a keeper who gives no word: one who's absent, out of
+// time, or alone at the mound.
 pub type Signal = cold | cool | fine | warm | hot | rising | falling | silent
 
 // A fresh pack is shuffled whenever the last one runs out.

@@ -81,14 +81,25 @@ spec fn Game.keeps_someone_waiting(self) -> Bool {
 
 spec fn Game.is_same_day_as(self, before: Game) -> Bool {
   @seats == before.seats
-    and if before.season is some(was) { @season is some(now) and now.day() == was.day() }
+    and if before.season is some(was) { @season is some(current) and current.day() == was.day() }
+}
+
+// Whether it's the same day as before, and everyone owes a signal as they did then, except these
+// seats, which owe none.
+spec fn Game.only_signaled(self, seats: [Size], before: Game) -> Bool {
+  before.season is some(was)
+    and @season is some(current)
+    and current.day() == was.day()
+    and every at: Int {
+      current.owes_signal(at) == (was.owes_signal(at) and not seats.has(at))
+    }
 }
 
 // Whether each person who's here owes a signal just if they did before.
 spec fn Game.people_owe_as_in(self, before: Game) -> Bool {
   if before.season is some(was) {
-    @season is some(now) and every at, seat in @seats {
-      if seat.presence is :here(_) { now.owes_signal(at) == was.owes_signal(at) }
+    @season is some(current) and every at, seat in @seats {
+      if seat.presence is :here(_) { current.owes_signal(at) == was.owes_signal(at) }
     }
   }
 }
@@ -118,9 +129,9 @@ pub spec fn Game.is_timing(self, client: ClientId, now: MonotonicTime, limit: Du
     and current.waits_for(at)
 }
 
-// A season that has ended is further on than any that hasn't.
+// How far the season has come, counting its end.
 spec fn Game.stage(self) -> Int {
-  if @season is some(current) { current.stage() } else { 50 }
+  if @season is some(current) { current.stage() } else { season.stage_after_ending }
 }
 
 pub fn Game.new(name: Name) -> Game {
@@ -440,11 +451,7 @@ fn Game.begin_day(edit self) {
 
   // **No bird speaks for a person at dawn.**
   claim if @seats.size > 1 { @people_owe_as_in(old self) }
-  claim if @seats.size == 1 and old @season is some(was) {
-    @season is some(now) and every other: Int {
-      now.owes_signal(other) == (other != 0 and was.owes_signal(other))
-    }
-  }
+  claim if @seats.size == 1 and old @season is not none { @only_signaled([0], old self) }
 
   // A lone keeper has nobody to signal to, and goes straight to the move.
   if @seats.size == 1 { @signal_at_dawn(0, :silent) }
@@ -459,12 +466,7 @@ fn Game.begin_day(edit self) {
 fn Game.signal_at_dawn(edit self, seat: Size, word: Signal) {
   proved require @waiting_since is none
   claim @seats == old @seats
-  claim old @season is some(was)
-    and @season is some(now)
-    and now.day() == was.day()
-    and every other: Int {
-      now.owes_signal(other) == (other != seat and was.owes_signal(other))
-    }
+  claim @only_signaled([seat], old self)
 
   edit current = @season else panic("a season is under way")
   current.signal(seat, word) catch _ { panic("a day begins with no signals") }
@@ -472,14 +474,7 @@ fn Game.signal_at_dawn(edit self, seat: Size, word: Signal) {
 
 fn Game.record_signal(edit self, seat: Size, word: Signal) fails Refusal {
   claim if fails { identical(self, old self) }
-  claim if succeeds {
-    old @season is some(was)
-      and @season is some(now)
-      and now.day() == was.day()
-      and every other: Int {
-        now.owes_signal(other) == (other != seat and was.owes_signal(other))
-      }
-  }
+  claim if succeeds { @only_signaled([seat], old self) }
 
   edit current = @season else fail Refusal.no_season
   current.signal(seat, word)
@@ -547,12 +542,7 @@ fn Game.move_on(edit self) {
   (late, on_duty) = (current.yet_to_signal(), current.on_duty())
   {
     for done, seat in late {
-      invariant @season is some(now)
-        and old @season is some(was)
-        and now.day() == was.day()
-        and every other: Int {
-          now.owes_signal(other) == (was.owes_signal(other) and not late[..done].has(other))
-        }
+      invariant @only_signaled(late[..done], old self)
 
       @record_signal(seat, :silent)
     }

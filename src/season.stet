@@ -77,6 +77,9 @@ pub spec fn Season.stage(self) -> Int {
   2 * @moves.size + if @signals.has(none) { 0 } else { 1 }
 }
 
+// Further on than any stage of a season, even one that's over.
+pub const stage_after_ending = 2 * (season_days + 1)
+
 // ## Playing
 
 pub fn Season.signal(edit self, seat: Size, signal: Signal) fails Refusal {
