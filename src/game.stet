@@ -1,5 +1,7 @@
 // The keepers at one mound, and what each is told. Nothing here waits or reaches a connection.
 // A method that fails may have made edits, so its caller has to work on a draft.
+part game/seating, game/birds, game/charts
+
 import ./bird
 import ./cards { Move, Signal }
 import ./chart
@@ -152,101 +154,7 @@ pub fn Game.is_closed(self) -> Bool {
   @seats.all(seat => seat.presence is :gone(_) | :bird)
 }
 
-// ## Coming and going
-
-pub fn Game.join(edit self, client: ClientId, name: Name, key: Str) fails Refusal {
-  if @season is not none { fail Refusal.under_way }
-  if @has_name(name) { fail Refusal.name_taken }
-  if @seats.size >= max_keepers { @fly_off(@last_bird() else fail Refusal.mound_full) }
-  @seats.push(Seat { keeper: Keeper { name, key }, presence: :here(client) })
-  @tell_everyone(news.joins(name, @roll_call(), is_first: @seats.size == 1))
-}
-
-pub fn Game.depart(edit self, client: ClientId, departure: Departure) {
-  // **Being quiet doesn't give a seat up,** and a season that it deserts is kept for two hours.
-  claim if departure is :quiet and @season is not none {
-    @seats[(old self).seat_of(client)].presence is :away(_) and @last_departure.time_kept == 2h
-  }
-
-  seat = @seat_of(client)
-  if @season is none {
-    name = @seats.remove(seat).keeper.name
-    return @tell_everyone(news.leaves_mound(name, @roll_call()))
-  }
-
-  @vacate([seat], departure)
-  @play_on()
-}
-
-// Takes people out of their seats during a season. It plays nothing, so that those who go together
-// have all gone before the season moves on.
-fn Game.vacate(edit self, seats: [Size], departure: Departure) {
-  proved require every seat in seats { seat < @seats.size and @seats[seat].presence is :here(_) }
-
-  spec vacant = if departure.can_return { Presence.away(false) } else { :gone(false) }
-  claim identical(@season, old @season) and @seats.size == old @seats.size
-  claim every at, was in old @seats {
-    @seats[at].presence == if seats.has(at) { vacant } else { was.presence }
-  }
-
-  for seat in seats {
-    name = @seats[seat].keeper.name
-    @last_departure = departure
-    if departure.can_return {
-      @seats[seat].presence = :away(false)
-      @tell_everyone(news.is_cut_off(name))
-    } else {
-      @seats[seat].presence = :gone(false)
-      @tell_everyone(news.leaves_season(name))
-    }
-  }
-}
-
-// What a client is told as it's cut off for being quiet. Ask before it goes, since its going may
-// end the season.
-pub fn Game.quiet_goodbye(self, client: ClientId) -> Letter {
-  if @season is none { return letter(client, news.plain_quiet_goodbye) }
-  letter(client, news.quiet_goodbye(@name, @seats[@seat_of(client)].keeper.key))
-}
-
-// A connection can die unnoticed, so the key also takes a seat from a client that seems to be here.
-// Returns the goodbye for that client.
-pub fn Game.come_back(edit self, client: ClientId, key: Str) -> Letter? fails Refusal {
-  // **A seat is only given back for a key,** and never if it was left or is a bird's.
-  claim if succeeds {
-    any kept in old @seats {
-      kept.keeper.key == key and kept.presence is not :gone(_) | :bird
-    }
-  }
-
-  // **The key of a seat that's being kept gets that seat.** Its keeper's return may end the season.
-  claim if (old @seats).find_where(kept => kept.keeper.key == key) is some(at)
-      and (old @seats)[at].presence is :away(_) {
-    succeeds and if @season is not none { @seats[at].presence == :here(client) }
-  }
-
-  seat = @seats.find_where(each_seat => each_seat.keeper.has_key(key)) else fail Refusal.wrong_key
-  if @seats[seat].presence is :gone(_) | :bird { fail Refusal.wrong_key }
-
-  before = replace(edit @seats[seat].presence, :here(client))
-  @forgive_time_outs(client)
-  @tell_everyone(news.is_back(@seats[seat].keeper.name))
-  @look(client)
-  @play_on()
-  if before is :here(ousted) { letter(ousted, news.seat_taken_up) } else { none }
-}
-
-// The last season's ending, if the keeper with this key was cut off and missed it.
-pub fn Game.missed_ending(self, key: Str) -> Text? {
-  // **No key shows an ending while a season is under way.**
-  claim if @season is not none { result is none }
-  claim (result is not none)
-    == (@last_season is some(last) and any absent in last.missed_by { absent.key == key })
-
-  last = try @last_season
-  keeper = try last.missed_by.first_where(absent => absent.has_key(key))
-  "{chart.ending(last.report, last.names)}\n{news.join_again(keeper.name, @name)}\n"
-}
+// ## Finding seats
 
 fn Game.seat_of(self, client: ClientId) -> Size {
   @seats.find_where(seat => seat.presence == :here(client)) else panic("the client is seated here")
@@ -262,76 +170,6 @@ fn Game.is_here(self, seat: Size) -> Bool { @seats[seat].presence is :here(_) }
 fn Game.here_count(self) -> Size { @seats.count(seat => seat.presence is :here(_)) }
 
 fn Game.has_name(self, name: Str) -> Bool { @seats.any(seat => seat.keeper.name == name) }
-
-// ## Birds
-
-pub fn Game.add_bird(edit self) fails Refusal {
-  if @season is not none { fail Refusal.under_way }
-  if @seats.size >= max_keepers { fail Refusal.mound_full }
-  var number = 1
-  while @has_name("bird{number}") { number += 1 }
-
-  name: Name = "bird{number}"
-  @seats.push(Seat { keeper: Keeper { name }, presence: :bird })
-  @tell_everyone(news.flies_in(name, @roll_call()))
-}
-
-pub fn Game.shoo(edit self) fails Refusal {
-  if @season is not none { fail Refusal.under_way }
-  @fly_off(@last_bird() else fail Refusal.no_bird)
-}
-
-pub fn Game.stand_in(edit self, name: Str) fails Refusal {
-  // **Calling a stand-in costs no person who's here their word or their move.**
-  claim before Game.record_signal(game, seat, word) {
-    word is :silent or game.seats[seat].presence is not :here(_)
-  }
-
-  claim if succeeds and not (old self).is_stuck() {
-    @people_owe_as_in(old self) and @season?.day() == (old @season)?.day()
-  }
-
-  if @season is none { fail Refusal.no_season }
-  seat =
-    @seats.find_where(each_seat => each_seat.keeper.name == name) else fail Refusal.needs_no_bird
-  @seats[seat].presence = match @seats[seat].presence {
-    :away(false) => :away(true)
-    :gone(false) => :gone(true)
-    else => fail Refusal.needs_no_bird
-  }
-
-  @tell_everyone(news.has_stand_in(name))
-  if @season is some(current) and current.yet_to_signal().has(seat) {
-    @record_signal(seat, @birds_word(seat))
-  }
-
-  @play_on()
-}
-
-fn Game.last_bird(self) -> Size? { @seats.find_last_where(seat => seat.presence is :bird) }
-
-fn Game.fly_off(edit self, seat: Size) {
-  require @season is none, @seats[seat].presence is :bird
-
-  name = @seats.remove(seat).keeper.name
-  @tell_everyone(news.flies_off(name, @roll_call()))
-}
-
-// These two may take a view, as main.stet claims, but all that comes of it is a word or a move.
-fn Game.birds_word(self, seat: Size) -> Signal fails nothing uses nothing {
-  // **A bird never looks from the seat of a person who's connected.**
-  proved require seat < @seats.size and @seats[seat].presence is not :here(_)
-  claim if @season is some(current) { result == bird.word(current.view(seat)) }
-
-  bird.word((@season else panic("a season is under way")).view(seat))
-}
-
-fn Game.birds_move(self, seat: Size) -> Move fails nothing uses nothing {
-  proved require seat < @seats.size and @seats[seat].presence is not :here(_)
-  claim if @season is some(current) { result == bird.move(current.view(seat)) }
-
-  bird.move((@season else panic("a season is under way")).view(seat))
-}
 
 // ## A keeper's commands
 
@@ -395,52 +233,6 @@ pub fn Game.play(edit self, client: ClientId, move: Move) fails Refusal {
   @record_move(@seat_of(client), move)
   @forgive_time_outs(client)
   @play_on()
-}
-
-// ## Charts
-
-// The chart of the egg with this name, or else the client's own. It's for that client alone.
-pub fn Game.chart_for(self, client: ClientId, keeper: Name?) -> Text fails Refusal uses nothing {
-  spec mine = @seat_of(client)
-  spec wanted = keeper else @seats[mine].keeper.name
-
-  // **During a season, I get my own egg's chart, and no other.**
-  claim if @season is some(current) {
-    if current.day() == 0 {
-      fails :nothing_to_chart
-    } else if wanted == @seats[mine].keeper.name {
-      succeeds and result == chart.draw(current.past(mine), wanted)
-    } else if any other in @seats { other.keeper.name == wanted } {
-      fails :not_your_egg
-    } else {
-      fails :no_such_egg
-    }
-  }
-
-  // **Between seasons, I get the chart of the egg that had that name.**
-  claim if @last_season is some(last) {
-    if last.names.find(wanted) is some(owner) {
-      succeeds and result == chart.draw(last.report.past(owner), wanted)
-    } else {
-      fails :no_such_egg
-    }
-  }
-
-  claim if @season is none and @last_season is none { fails :nothing_to_chart }
-
-  seat = @seat_of(client)
-  name = keeper else @seats[seat].keeper.name
-  if @last_season is some(last) {
-    return chart.draw(last.report.past(last.names.find(name) else fail Refusal.no_such_egg), name)
-  }
-
-  current = @season else fail Refusal.nothing_to_chart
-  if current.day() == 0 { fail Refusal.nothing_to_chart }
-  if not @has_name(name) { fail Refusal.no_such_egg }
-
-  // A chart tells an egg's temperatures, which are its keeper's secret until the season ends.
-  if name != @seats[seat].keeper.name { fail Refusal.not_your_egg }
-  chart.draw(current.past(seat), name)
 }
 
 // ## The course of a day
