@@ -6,8 +6,11 @@ import ./chart
 import ./heat { Heat }
 import ./screen
 
-fn with_server(scenario: fn()) {
-  scenarios.run(main, settings: ["--listen", "127.0.0.1:8090"], scenario)
+// Without a patience, the server has its own.
+fn with_server(patience: Duration? = none, scenario: fn()) {
+  var settings: List<Text> = ["--listen", "127.0.0.1:8090"]
+  if patience is some(given) { settings += ["--patience", "{given}"] }
+  scenarios.run(main, settings: settings.map(setting => setting[..]), scenario)
 }
 
 // Sends a line on the named connection, which stays open, and returns what has arrived.
@@ -51,9 +54,9 @@ test "a newcomer can read the rules and the commands" with scenarios {
 test "a client has one seat, and a name has one owner" with scenarios {
   with_server(() => {
     _ = join("ann")
-    expect send("ann", "join ann ridge") == "! You're already at a mound. Type leave first.\n"
-    expect send("bo", "join ann gully").ends_with("! Someone at that mound has that name.\n")
-    expect send("bo", "leave") == "! Join a mound first, as in: join ann gully\n"
+    expect send("ann", "join ann ridge") == already_seated
+    expect send("bo", "join ann gully").ends_with(name_taken)
+    expect send("bo", "leave") == not_seated
     expect send("ann", "leave") == "You leave the mound.\n"
     expect send("bo", "join ann gully").starts_with("ann joins. At gully: ann.")
   })
@@ -63,17 +66,18 @@ test "of six who join at once, four get a seat" with scenarios {
   with_server(() => {
     for i in 0..6 { _ = receive("k{i}") }
     replies = simulate(only: [], () => tasks.map_index(6, i => join("k{i}")))
-    expect replies.count(reply => reply == "! That mound already has four keepers.\n") == 2
+    expect replies.count(reply => reply == mound_full) == 2
     expect replies.count(reply => reply.contains(" joins.")) == 4
   })
 }
 
 // ## Playing
 
-// Seats the keepers in this order, starts a season, and returns each one's first morning.
-fn start_with(names: [Str]) -> List<Text> {
+// Seats the keepers in this order and then any birds, starts a season, and returns each keeper's
+// first morning.
+fn start_with(names: [Str], birds: Size = 0) -> List<Text> {
   for name in names { _ = join(name) }
-  first = send(names[0], "start")
+  first = send(names[0], "bird\n".repeat(birds) + "start")
   [first] + names[1..].map(name => receive(name))
 }
 
@@ -83,8 +87,8 @@ test "a day is two signals, a move and a night" with scenarios {
     expect send("ann", each("fine", "pass")).starts_with("! No season is under way.")
     _ = send("ann", "leave")
     expect start_with(["ann", "bo"]).all(text => text.contains("=== Day 1 of 24, spring ==="))
-    expect send("bo", "start") == "! A season is under way at that mound.\n"
-    expect join("cy").ends_with("! A season is under way at that mound.\n")
+    expect send("bo", "start") == under_way
+    expect join("cy").ends_with(under_way)
     expect send("cy", "look").starts_with("! Join a mound first")
 
     expect send("ann", "cool") == "ann signals cool.\n"
@@ -264,8 +268,9 @@ test "a refused move changes nothing, and nobody else hears of it" with scenario
 
 // ## Coming back
 
-const bo_cut_off =
-  "bo was cut off, and may come back. The season goes on.\nType bird bo for a stand-in.\n"
+fn cut_off(name: Str) -> Text {
+  "{name} was cut off, and may come back. The season goes on.\nType bird {name} for a stand-in.\n"
+}
 
 // The command that a keeper was given at the start.
 fn return_line(first_morning: Str) -> Text {
@@ -278,7 +283,7 @@ test "a keeper who's cut off comes back to the same egg and hand" with scenarios
     expect return_line(mornings[0]) != return_line(mornings[1])
     before = send("bo", "look")
     close("bo")
-    expect receive("ann") == bo_cut_off
+    expect receive("ann") == cut_off("bo")
 
     expect send("bo again", return_line(mornings[1])).ends_with("bo is back.\n{before}")
     expect send("bo again", "hot") == "bo signals hot.\n"
@@ -291,7 +296,7 @@ test "a wrong key, or the key of a keeper who left, gets no seat" with scenarios
     _ = send("bo", "leave now")
     line = each("return gully 00", "return ridge 00", return_line(mornings[1]))
     reply = write_bytes("eve", "{line}\n", 1s)
-    expect reply.bytes().ends_with("! No seat is being kept for that key. Goodbye.\n")
+    expect reply.bytes().ends_with(no_seat_kept)
     expect reply.is_closed()
   })
 }
@@ -299,9 +304,7 @@ test "a wrong key, or the key of a keeper who left, gets no seat" with scenarios
 test "a seated keeper's return is refused, whether the key is wrong or another's" with scenarios {
   with_server(() => {
     bos_line = return_line(start_with(["ann", "bo"])[1])
-    for line in ["return gully 00", "{bos_line}"] {
-      expect send("ann", line) == "! You're already at a mound. Type leave first.\n"
-    }
+    for line in ["return gully 00", "{bos_line}"] { expect send("ann", line) == already_seated }
 
     expect not write_bytes("ann", "", 1s).is_closed()
     expect receive("bo") == ""
@@ -354,7 +357,7 @@ test "a deserted season is kept for ten minutes" with scenarios {
     expect send("ann", line).contains("=== Day 1 of 24")
     close("ann")
     wait(9m)
-    expect join("bo").ends_with("! A season is under way at that mound.\n")
+    expect join("bo").ends_with(under_way)
     _ = send("bo", "quit")
     wait(2m)
     expect join("cy").contains("At gully: cy.")
@@ -363,6 +366,11 @@ test "a deserted season is kept for ten minutes" with scenarios {
 
 // ## Leaving
 
+const name_taken = "! Someone at that mound has that name.\n"
+const already_seated = "! You're already at a mound. Type leave first.\n"
+const mound_full = "! That mound already has four keepers.\n"
+const no_season = "! No season is under way. Type start to begin one.\n"
+const not_a_command = "! That isn't a command. Type help for the list.\n"
 const not_seated = "! Join a mound first, as in: join ann gully\n"
 const leave_refused = "! To play the card, type leaves. To give up your seat, type leave now.\n"
 
@@ -417,7 +425,7 @@ fn signal_and_wait(name: Str) -> MonotonicTime {
 
 // At ridge, another ann is just as late, and types nothing.
 test "a refused leave doesn't touch the clock" with scenarios {
-  scenarios.run(main, settings: ["--listen", "127.0.0.1:8090", "--patience", "3s"], () => {
+  with_server(patience: 3s, () => {
     _ = start_with(["ann", "bo"])
     _ = send("quiet ann", "join ann ridge")
     _ = send("other bo", "join bo ridge\nstart")
@@ -442,7 +450,7 @@ test "leave now gives up a seat for good" with scenarios {
       "ann leaves, and the season goes on.\nType bird ann for a stand-in.\n"
         + "ann leaves the mound alone, and draws a new hand.\n\n=== Day 2"
     )
-    expect send("ann", line) == "! No seat is being kept for that key. Goodbye.\n"
+    expect send("ann", line) == no_seat_kept
   })
 }
 
@@ -461,7 +469,7 @@ test "near misses of leave now aren't commands, and leave is enough after a seas
   with_server(() => {
     _ = start_with(["ann"])
     for line in ["leaves now", "leave no", "leave now please"] {
-      expect send("ann", line) == "! That isn't a command. Type help for the list.\n"
+      expect send("ann", line) == not_a_command
     }
 
     expect send("ann", "pass\n".repeat(24)).ends_with("> Type start for another season.\n")
@@ -480,8 +488,8 @@ test "birds fill a mound, and make way for a person" with scenarios {
     expect send("ann", "bird") == "bird1 flies in. At gully: ann, bird1.\n"
     _ = send("ann", "bird")
     expect send("ann", "bird") == "bird3 flies in. At gully: ann, bird1, bird2, bird3.\n"
-    expect send("ann", "bird") == "! That mound already has four keepers.\n"
-    expect join("bird3").ends_with("! Someone at that mound has that name.\n")
+    expect send("ann", "bird") == mound_full
+    expect join("bird3").ends_with(name_taken)
     expect receive("ann") == ""
 
     _ = receive("bo")
@@ -503,7 +511,7 @@ test "a person named bird1 isn't a bird" with scenarios {
     expect send("ann", "bird") == "bird2 flies in. At nest: bird1, bird2.\n"
     expect send("ann", "shoo") == "bird2 flies off. At nest: bird1.\n"
     expect send("ann", "shoo") == "! There's no bird to shoo.\n"
-    expect send("ann", "bird bird1") == "! No season is under way. Type start to begin one.\n"
+    expect send("ann", "bird bird1") == no_season
   })
 }
 
@@ -543,7 +551,7 @@ fn is_deed_of(name: Str, line: Str) -> Bool {
 
 test "a bird signals with the morning, and moves once the signals are shown" with scenarios {
   with_server(() => {
-    morning = send("ann", "join ann gully\nbird\nstart")
+    morning = start_with(["ann"], birds: 1)[0]
     expect after(morning, "\n 5 ").ends_with("YOUR EGG")
     expect after(morning, "\n 2 ").ends_with("bird1's egg")
     expect morning.contains("\nSignals: bird1 cool.\n") and morning.ends_with(signal_prompt)
@@ -573,13 +581,9 @@ test "a bird may sit first, and stays for the next season" with scenarios {
   })
 }
 
-fn with_hasty_server(scenario: fn()) {
-  scenarios.run(main, settings: ["--listen", "127.0.0.1:8090", "--patience", "1s"], scenario)
-}
-
 test "birds don't start the clock, or play on while nobody's there" with scenarios {
-  with_hasty_server(() => {
-    morning = send("ann", "join ann gully\nbird\nbird\nstart")
+  with_server(patience: 1s, () => {
+    morning = start_with(["ann"], birds: 2)[0]
     wait(5s)
     expect receive("ann") == ""
     close("ann")
@@ -590,10 +594,8 @@ test "birds don't start the clock, or play on while nobody's there" with scenari
 }
 
 test "the clock runs between two people as it would without a bird" with scenarios {
-  with_hasty_server(() => {
-    for name in ["ann", "bo"] { _ = join(name) }
-    _ = send("ann", "bird\nstart")
-    _ = receive("bo")
+  with_server(patience: 1s, () => {
+    _ = start_with(["ann", "bo"], birds: 1)
     wait(5s)
     expect receive("ann") == "" and receive("bo") == ""
     expect send("bo", "fine") == "bo signals fine.\n"
@@ -607,7 +609,7 @@ test "the clock runs between two people as it would without a bird" with scenari
 
 test "a deserted season with birds is kept for ten minutes" with scenarios {
   with_server(() => {
-    _ = send("ann", "join ann gully\nbird\nstart")
+    _ = start_with(["ann"], birds: 1)
     close("ann")
     wait(9m)
     expect join("bo").ends_with(under_way)
@@ -624,7 +626,7 @@ test "a bird stands in for a keeper until they return" with scenarios {
   with_server(() => {
     line = return_line(start_with(["ann", "bo"])[1])
     close("bo")
-    expect receive("ann") == bo_cut_off
+    expect receive("ann") == cut_off("bo")
     expect send("ann", "bird bo") == "A bird stands in for bo.\nbo signals cool.\n"
     for name in ["bo", "ann", "zed"] { expect send("ann", "bird {name}") == needs_no_bird }
     expect send("ann", "fine\npass").contains("=== Day 2")
@@ -643,14 +645,12 @@ test "a bird stands in for a keeper until they return" with scenarios {
 
 test "a stand-in plays out the season for one who left, and then has no seat" with scenarios {
   with_server(() => {
-    for name in ["ann", "bo"] { _ = join(name) }
-    _ = send("ann", "bird\nstart")
-    line = return_line(receive("bo"))
+    line = return_line(start_with(["ann", "bo"], birds: 1)[1])
     _ = send("bo", "leave now")
     expect receive("ann") == "bo leaves, and the season goes on.\nType bird bo for a stand-in.\n"
     expect send("ann", "bird bird1") == needs_no_bird
     expect send("ann", "bird bo").starts_with("A bird stands in for bo.\n")
-    expect send("bo", line) == "! No seat is being kept for that key. Goodbye.\n"
+    expect send("bo", line) == no_seat_kept
 
     played = send("ann", "fine\npass\nfine\nfine\n".repeat(8))
     expect not played.contains("\n! ") and not played.contains("silent")
@@ -670,14 +670,14 @@ test "a stand-in leaves a word that's been given, and isn't there after a return
     expect send("ann", "bird bo") == "A bird stands in for bo.\n"
     _ = send("bo again", line)
     close("bo again")
-    expect receive("ann") == "bo is back.\n{bo_cut_off}"
+    expect receive("ann") == "bo is back.\n{cut_off("bo")}"
     expect send("ann", "fine").starts_with("Signals: ann fine, bo hot.\n")
     expect send("ann", "pass\nfine").contains("\nSignals: ann fine, bo silent.\n")
   })
 }
 
 test "a stand-in doesn't start the clock, but its keeper's return does" with scenarios {
-  with_hasty_server(() => {
+  with_server(patience: 1s, () => {
     line = return_line(start_with(["ann", "bo"])[1])
     close("bo")
     _ = receive("ann")
@@ -790,8 +790,7 @@ test "a chart goes to the asker alone, costs no word, and outlasts a connection"
 
 test "during a season, nobody can chart another's egg, whoever is playing it" with scenarios {
   with_server(() => {
-    for name in ["ann", "bo"] { _ = join(name) }
-    _ = send("ann", "bird\nstart")
+    _ = start_with(["ann", "bo"], birds: 1)
     expect send("ann", "chart bo") == nothing_to_chart
     _ = pass_days(["ann", "bo"], each(1, 23), birds: 1)
     expect send("bo", "chart ann") == not_your_egg
@@ -810,8 +809,7 @@ test "during a season, nobody can chart another's egg, whoever is playing it" wi
 // Ann, bo and bird1 play a season to its end. Returns the answer to `chart` for each of their eggs,
 // as the ending has it.
 fn play_for_charts() -> List<Text> {
-  for name in ["ann", "bo"] { _ = join(name) }
-  _ = send("ann", "bird\nstart")
+  _ = start_with(["ann", "bo"], birds: 1)
   ending = pass_days(["ann", "bo"], 24, birds: 1)
   ["ann", "bo", "bird1"].map(name => "{chart.cut_from(ending, name)}\n")
 }
@@ -901,7 +899,7 @@ test "keepers who all ask for charts as the day ends each get just their own" wi
 
 // At ridge, another ann is just as late, and types nothing.
 test "asking for charts doesn't stop or reset the clock" with scenarios {
-  scenarios.run(main, settings: ["--listen", "127.0.0.1:8090", "--patience", "3s"], () => {
+  with_server(patience: 3s, () => {
     _ = start_with(["ann", "bo"])
     _ = pass_days(["ann", "bo"], 1)
     _ = send("quiet ann", "join ann ridge")
@@ -950,7 +948,7 @@ test "a keeper who keeps another waiting for two minutes is silent, or passes" w
 
 test "--patience sets the wait for a signal, and for a move" with scenarios {
   patience = each(1s, 3s, 30s, 5m)
-  scenarios.run(main, settings: ["--listen", "127.0.0.1:8090", "--patience", "{patience}"], () => {
+  with_server(patience, () => {
     _ = start_with(["ann", "bo"])
     _ = send("bo", "fine")
 
@@ -965,7 +963,7 @@ test "--patience sets the wait for a signal, and for a move" with scenarios {
 }
 
 test "a keeper isn't cut off for waiting out a long patience" with scenarios {
-  scenarios.run(main, settings: ["--listen", "127.0.0.1:8090", "--patience", "20m"], () => {
+  with_server(patience: 20m, () => {
     _ = start_with(["ann", "bo"])
     _ = send("bo", "fine")
     wait(19m)
@@ -983,7 +981,7 @@ test "whatever the patience, a keeper who's in time is never cut off or passed o
   minutes: PatienceInMinutes,
 ) with scenarios {
   patience = minutes * 1m
-  scenarios.run(main, settings: ["--listen", "127.0.0.1:8090", "--patience", "{patience}"], () => {
+  with_server(patience, () => {
     _ = start_with(["ann", "bo"])
     _ = send("bo", "fine")
     for line in ["fine", "pass\nfine"] {
@@ -1040,6 +1038,8 @@ test "the clock doesn't run while nobody is kept waiting" with scenarios {
 // ## Taking a break
 
 const no_seat_kept = "! No seat is being kept for that key. Goodbye.\n"
+
+const plain_quiet_goodbye = "You've been quiet for too long. Goodbye.\n"
 
 // What a quiet keeper is told during a season, given the line that they were shown at its start.
 fn quiet_goodbye(way_back: Str) -> Text {
@@ -1105,7 +1105,7 @@ test "a quiet goodbye that follows another keeper's hang-up leaves two hours for
     lines = start_with(["ann", "bo"]).map(morning => return_line(morning))
     close("bo")
     wait(30m)
-    expect receive("ann") == bo_cut_off + quiet_goodbye(lines[0])
+    expect receive("ann") == cut_off("bo") + quiet_goodbye(lines[0])
     wait(110m)
     expect send("bo again", lines[1]).contains("bo is back.\n\n=== Day 1 of 24")
   })
@@ -1125,8 +1125,7 @@ test "whoever is cut off for being quiet has their own seat back, for up to two 
   with_server(() => {
     everyone: List<Str> = ["ann", "bo", "cy", "di"]
     (names, birds) = (everyone[..people], if has_birds { 4 - people } else { 0 })
-    for name in names { _ = join(name) }
-    _ = send("ann", "bird\n".repeat(birds) + "start")
+    _ = start_with(names, birds)
     _ = pass_days(names, days, birds)
     mornings = names.map(name => send(name, "look"))
 
@@ -1142,23 +1141,12 @@ test "whoever is cut off for being quiet has their own seat back, for up to two 
 
 // ## Walking away
 
-fn with_patience(patience: Duration, scenario: fn()) {
-  scenarios.run(
-    main,
-    settings: ["--listen", "127.0.0.1:8090", "--patience", "{patience}"],
-    scenario,
-  )
-}
-
 // Waits for the next news on a connection, which has to be a time-out.
 fn await_time_out(connection: Str) -> Text {
   heard = write_bytes(connection, "", 12s).bytes().utf8_lossy()
   expect heard.starts_with("Time is up.\n")
   heard
 }
-
-const zed_cut_off =
-  "zed was cut off, and may come back. The season goes on.\nType bird zed for a stand-in.\n"
 
 // Zed types something that isn't accepted as a signal or a move, and is still connected.
 fn fidget() {
@@ -1177,14 +1165,14 @@ fn time_zed_out_once() -> Text {
 }
 
 test "a keeper whose time runs out three times in a row is cut off, and can return" with scenarios {
-  with_patience(10s, () => {
+  with_server(patience: 10s, () => {
     line = time_zed_out_once()
     fidget()
     expect await_time_out("ann").ends_with("zed silent.\nWaiting for zed to tend the mound.\n")
     fidget()
     heard = await_time_out("ann")
     expect heard.starts_with("Time is up.\nzed leaves the mound alone")
-    expect heard.ends_with("{signal_prompt}{zed_cut_off}")
+    expect heard.ends_with("{signal_prompt}{cut_off("zed")}")
     goodbye = write_bytes("zed", "", 1s)
     expect goodbye.bytes().ends_with("{signal_prompt}{quiet_goodbye(line)}") and goodbye.is_closed()
 
@@ -1204,7 +1192,7 @@ test "a keeper whose time runs out three times in a row is cut off, and can retu
 }
 
 test "an accepted signal starts the count of time-outs again" with scenarios {
-  with_patience(10s, () => {
+  with_server(patience: 10s, () => {
     line = time_zed_out_once()
     wait(5s)
     expect send("zed", "hot").contains("Signals: ann fine, zed hot.")
@@ -1216,18 +1204,16 @@ test "an accepted signal starts the count of time-outs again" with scenarios {
 
     // Day 4 is zed's turn, so he passes as he's cut off.
     expect send("ann", "pass\nfine").contains("=== Day 4")
-    expect await_time_out("ann").contains("{zed_cut_off}zed leaves the mound alone")
+    expect await_time_out("ann").contains("{cut_off("zed")}zed leaves the mound alone")
     expect receive("zed").ends_with(quiet_goodbye(line))
   })
 }
 
 // Days 3 and 4 are ann's turn and the bird's, so yan and zed miss just their signals.
 test "keepers who walk away together are cut off together" with scenarios {
-  with_patience(10s, () => {
+  with_server(patience: 10s, () => {
     names: List<Str> = ["yan", "zed", "ann"]
-    for name in names { _ = join(name) }
-    _ = send("ann", "bird\nstart")
-    lines = names[..2].map(name => return_line(receive(name)))
+    lines = start_with(names, birds: 1)[..2].map(morning => return_line(morning))
     _ = pass_days(names, 2, birds: 1)
     for typed in ["fine", "pass\nfine"] {
       _ = send("ann", typed)
@@ -1236,14 +1222,14 @@ test "keepers who walk away together are cut off together" with scenarios {
 
     _ = send("ann", "fine")
     expect await_time_out("ann")
-      .contains("Type bird yan for a stand-in.\n{zed_cut_off}yan leaves the mound alone")
+      .contains("Type bird yan for a stand-in.\n{cut_off("zed")}yan leaves the mound alone")
     for seat, line in lines { expect receive(names[seat]).ends_with(quiet_goodbye(line)) }
   })
 }
 
 test "a third time-out that ends the season cuts nobody off, and isn't carried over"
     with scenarios {
-  with_patience(10s, () => {
+  with_server(patience: 10s, () => {
     _ = start_with(["ann", "zed"])
     _ = pass_days(["ann", "zed"], 22)
     for typed in ["fine", "pass\nfine"] {
@@ -1319,7 +1305,7 @@ test "however long they've been quiet, a keeper has all the time that the clock 
   seconds: SecondsToSpare,
 ) with scenarios {
   patience = minutes * 1m
-  with_patience(patience, () => {
+  with_server(patience, () => {
     owed = start_clock_on_ann(how, max(30m, 4 * patience), seconds * 1s)
     wait(patience - 2s)
     heard = send("ann", owed)
@@ -1351,7 +1337,7 @@ test "silence that's counted afresh has the same limit, wherever the input stopp
 
 test "silence isn't counted afresh for a move that only a cut-off keeper would wait for"
     with scenarios {
-  with_patience(10s, () => {
+  with_server(patience: 10s, () => {
     line = return_line(start_with(["zed", "ann"])[1])
     _ = send("ann", "fine")
     for _ in 0..2 { _ = await_time_out("ann") }
@@ -1359,7 +1345,7 @@ test "silence isn't counted afresh for a move that only a cut-off keeper would w
     // Day 2 is ann's turn, but zed is cut off before the clock can start on her move.
     _ = send("ann", "fine")
     since = Clock.monotonic()
-    expect await_time_out("ann").ends_with(zed_cut_off)
+    expect await_time_out("ann").ends_with(cut_off("zed"))
     wait(30m + 1s - (Clock.monotonic() - since))
     expect receive("ann") == quiet_goodbye(line)
   })
@@ -1425,7 +1411,7 @@ test "a key shows its ending though a newcomer has taken the name" with scenario
 
     expect send("bo", line) == ending + play_again("bo")
     expect receive("ann") == "" and receive("newcomer") == ""
-    expect join("bo") == "! Someone at that mound has that name.\n"
+    expect join("bo") == name_taken
   })
 }
 
@@ -1464,7 +1450,7 @@ test "a keeper whose stand-in played to the end is shown the ending" with scenar
 }
 
 test "a keeper who's cut off for being quiet on the last day is shown the ending" with scenarios {
-  with_patience(10s, () => {
+  with_server(patience: 10s, () => {
     _ = start_with(["ann", "zed"])
     _ = pass_days(["ann", "zed"], 21)
     for name in ["zed", "ann"] { _ = send(name, "fine") }
@@ -1502,9 +1488,7 @@ const word_too_late = "! Time ran out for that word. Read the new morning, and s
 
 // Day 3 is the bird's turn, so day 4 begins as soon as bo's time runs out. Returns his way back.
 fn time_bo_out_on_a_birds_turn() -> Text {
-  for name in ["ann", "bo"] { _ = join(name) }
-  _ = send("ann", "bird\nstart")
-  line = return_line(receive("bo"))
+  line = return_line(start_with(["ann", "bo"], birds: 1)[1])
   _ = pass_days(["ann", "bo"], 2, birds: 1)
   _ = send("ann", "fine")
   expect await_time_out("ann").contains("=== Day 4")
@@ -1513,7 +1497,7 @@ fn time_bo_out_on_a_birds_turn() -> Text {
 }
 
 test "a word that's just too late isn't taken for the next day's" with scenarios {
-  with_patience(10s, () => {
+  with_server(patience: 10s, () => {
     _ = time_bo_out_on_a_birds_turn()
     wait(800ms)
     expect send("bo", "hot") == word_too_late
@@ -1525,7 +1509,7 @@ test "a word that's just too late isn't taken for the next day's" with scenarios
 }
 
 test "a word is late even on a new connection" with scenarios {
-  with_patience(10s, () => {
+  with_server(patience: 10s, () => {
     line = time_bo_out_on_a_birds_turn()
     expect send("bo again", line).contains("bo is back.\n\n=== Day 4")
     expect send("bo again", "hot") == word_too_late
@@ -1535,7 +1519,7 @@ test "a word is late even on a new connection" with scenarios {
 }
 
 test "a late word on the same day is refused as a second word is" with scenarios {
-  with_patience(10s, () => {
+  with_server(patience: 10s, () => {
     _ = start_with(["ann", "bo"])
     _ = send("ann", "fine")
     _ = await_time_out("ann")
@@ -1549,13 +1533,12 @@ test "a late word on the same day is refused as a second word is" with scenarios
 }
 
 test "a word for a new season isn't late for the last one" with scenarios {
-  with_patience(10s, () => {
-    for name in ["ann", "bo"] { _ = join(name) }
-    _ = send("ann", "bird\nstart")
+  with_server(patience: 10s, () => {
+    _ = start_with(["ann", "bo"], birds: 1)
     _ = pass_days(["ann", "bo"], 23, birds: 1)
     _ = send("ann", "fine")
     expect await_time_out("ann").contains("\nHatched: ")
-    expect send("bo", "hot").ends_with("! No season is under way. Type start to begin one.\n")
+    expect send("bo", "hot").ends_with(no_season)
     expect send("bo", "start\nhot").ends_with("bo signals hot.\n")
   })
 }
@@ -1566,7 +1549,7 @@ type PatienceInSeconds = Int where 1 <= it <= 10
 test "whatever the patience, a word is late for three seconds or half of it, and no longer" (
   seconds: PatienceInSeconds,
 ) with scenarios {
-  with_patience(seconds * 1s, () => {
+  with_server(patience: seconds * 1s, () => {
     _ = time_bo_out_on_a_birds_turn()
     wait(min(3s, seconds * 500ms) - 300ms)
     expect send("bo", "hot") == word_too_late
@@ -1593,7 +1576,7 @@ test "an empty line doesn't start the count of typos again, but a refused comman
     _ = receive("ann")
     (line, answer, last_answer, is_closed) = each(
       ("", "", "! Too many mistakes. Goodbye.\n", true),
-      ("look", not_seated, "! That isn't a command. Type help for the list.\n", false),
+      ("look", not_seated, not_a_command, false),
     )
     expect send("ann", "what\n".repeat(8) + "what").count("! That isn't a command.") == 9
     expect send("ann", line) == answer
@@ -1613,7 +1596,7 @@ test "during a season, ten typos or an overlong line cut a keeper off, who can r
     )
     reply = write_bytes("bo", typed, 1s)
     expect reply.bytes().ends_with(goodbye) and reply.is_closed()
-    expect receive("ann") == bo_cut_off
+    expect receive("ann") == cut_off("bo")
     expect send("bo again", line).ends_with("bo is back.\n{morning}")
   })
 }
@@ -1641,7 +1624,7 @@ test "a client may be silent for almost 5 minutes, or 30 with a seat" with scena
     wait(limit - 5s)
     expect receive("ann") == ""
     wait(5s)
-    expect receive("ann") == "You've been quiet for too long. Goodbye.\n"
+    expect receive("ann") == plain_quiet_goodbye
   })
 }
 
@@ -1658,17 +1641,17 @@ test "a client may be silent for just as long, wherever its input stopped" with 
     wait(limit - 1m - 5s)
     expect not write_bytes("ann", "", 1s).is_closed()
     wait(5s)
-    expect receive("ann") == "You've been quiet for too long. Goodbye.\n"
+    expect receive("ann") == plain_quiet_goodbye
   })
 }
 
 test "a seated client may be silent for four times a long patience, and no more" with scenarios {
-  scenarios.run(main, settings: ["--listen", "127.0.0.1:8090", "--patience", "1h"], () => {
+  with_server(patience: 1h, () => {
     _ = join("ann")
     wait(4h - 5s)
     expect receive("ann") == ""
     wait(5s)
-    expect receive("ann") == "You've been quiet for too long. Goodbye.\n"
+    expect receive("ann") == plain_quiet_goodbye
   })
 }
 
@@ -1697,10 +1680,10 @@ test "a silent client is dropped, but later if it has a seat" with scenarios {
     _ = join("ann")
     _ = send("bo", "leave")
     wait(6m)
-    expect receive("bo") == "You've been quiet for too long. Goodbye.\n"
+    expect receive("bo") == plain_quiet_goodbye
     expect receive("ann") == ""
     wait(25m)
-    expect receive("ann") == "You've been quiet for too long. Goodbye.\n"
+    expect receive("ann") == plain_quiet_goodbye
   })
 }
 
