@@ -415,33 +415,6 @@ test "a refused leave isn't a mistake, however often it's typed" with scenarios 
   })
 }
 
-// Signals, and returns when the other keeper's time ran out.
-fn signal_and_wait(name: Str) -> MonotonicTime {
-  _ = send(name, "fine")
-  reply = write_bytes(name, "", 10s).bytes().utf8_lossy()
-  expect reply.starts_with("Time is up.\nSignals: ann silent, bo fine.\n")
-  Clock.monotonic()
-}
-
-// At ridge, another ann is just as late, and types nothing.
-test "a refused leave doesn't touch the clock" with scenarios {
-  with_server(patience: 3s, () => {
-    _ = start_with(["ann", "bo"])
-    _ = send("quiet ann", "join ann ridge")
-    _ = send("other bo", "join bo ridge\nstart")
-    (at_gully, at_ridge, _) = tasks.all(
-      () => signal_and_wait("bo"),
-      () => signal_and_wait("other bo"),
-      () => for _ in 0..10 {
-        expect send("ann", "leave").count(leave_refused) == 1  // Other news arrives too.
-        _ = tasks.sleep(400ms)  // A reply takes another 100 ms to be seen.
-      },
-    )
-    expect at_gully == at_ridge
-    expect send("ann", "pass").contains("=== Day 2")
-  })
-}
-
 test "leave now gives up a seat for good" with scenarios {
   with_server(() => {
     line = reach_anns_move()
@@ -601,7 +574,7 @@ test "the clock runs between two people as it would without a bird" with scenari
     expect send("bo", "fine") == "bo signals fine.\n"
 
     since = Clock.monotonic()
-    reply = write_bytes("bo", "", 5s).bytes().utf8_lossy()
+    reply = await_time_out("bo", 5s)
     expect reply.starts_with("Time is up.\nSignals: ann silent, bo fine, bird1 cool.\n")
     expect 900ms <= Clock.monotonic() - since <= 2100ms
   })
@@ -897,25 +870,6 @@ test "keepers who all ask for charts as the day ends each get just their own" wi
   })
 }
 
-// At ridge, another ann is just as late, and types nothing.
-test "asking for charts doesn't stop or reset the clock" with scenarios {
-  with_server(patience: 3s, () => {
-    _ = start_with(["ann", "bo"])
-    _ = pass_days(["ann", "bo"], 1)
-    _ = send("quiet ann", "join ann ridge")
-    _ = send("other bo", "join bo ridge\nstart")
-    (at_gully, at_ridge, _) = tasks.all(
-      () => signal_and_wait("bo"),
-      () => signal_and_wait("other bo"),
-      () => for _ in 0..10 {
-        expect send("ann", "chart").count("ann's egg, in layer 5") == 1  // Other news arrives too.
-        _ = tasks.sleep(400ms)  // A reply takes another 100 ms to be seen.
-      },
-    )
-    expect at_gully == at_ridge
-  })
-}
-
 test "asking for a chart doesn't start the clock" with scenarios {
   with_server(() => {
     _ = start_with(["ann", "bo"])
@@ -955,13 +909,14 @@ test "--patience sets the wait for a signal, and for a move" with scenarios {
     // The server looks at the clock once a second, and a reply takes 100 ms to be seen.
     for wanted in ["Signals: ann silent, bo fine.", "ann leaves the mound alone"] {
       since = Clock.monotonic()
-      reply = write_bytes("bo", "", patience + 5s).bytes().utf8_lossy()
+      reply = await_time_out("bo", patience + 5s)
       expect reply.starts_with("Time is up.\n{wanted}")
       expect patience - 100ms <= Clock.monotonic() - since <= patience + 1100ms
     }
   })
 }
 
+// The next test draws its patience, and doesn't look at all that the waiting keeper is sent.
 test "a keeper isn't cut off for waiting out a long patience" with scenarios {
   with_server(patience: 20m, () => {
     _ = start_with(["ann", "bo"])
@@ -1013,6 +968,36 @@ test "a late keeper can't win time by looking, being refused, or coming back" wi
     expect not receive("bo").contains("Time is up.")
     wait(21s)
     expect receive("bo").starts_with("Time is up.\n")
+  })
+}
+
+// Signals as bo on this connection, and returns when ann's time ran out.
+fn time_ann_out(connection: Str) -> MonotonicTime {
+  _ = send(connection, "fine")
+  expect await_time_out(connection, 10s).starts_with("Time is up.\nSignals: ann silent, bo fine.\n")
+  Clock.monotonic()
+}
+
+// At ridge, another ann is just as late, and types nothing.
+test "a refused leave, or asking for a chart, doesn't stop or reset the clock" with scenarios {
+  with_server(patience: 3s, () => {
+    // There's nothing to chart until a day has ended.
+    (line, answer, days) = each(("leave", leave_refused, 0), ("chart", "ann's egg, in layer 5", 1))
+    names: List<Str> = ["ann", "bo"]
+    _ = start_with(names)
+    _ = pass_days(names, days)
+    _ = send("quiet ann", "join ann ridge")
+    _ = send("other bo", "join bo ridge\nstart")
+    (at_gully, at_ridge, _) = tasks.all(
+      () => time_ann_out("bo"),
+      () => time_ann_out("other bo"),
+      () => for _ in 0..10 {
+        expect send("ann", line).count(answer) == 1  // Other news arrives too.
+        _ = tasks.sleep(400ms)                       // A reply takes another 100 ms to be seen.
+      },
+    )
+    expect at_gully == at_ridge
+    expect send(names[days], "pass").contains("=== Day {days + 2}")
   })
 }
 
@@ -1142,8 +1127,8 @@ test "whoever is cut off for being quiet has their own seat back, for up to two 
 // ## Walking away
 
 // Waits for the next news on a connection, which has to be a time-out.
-fn await_time_out(connection: Str) -> Text {
-  heard = write_bytes(connection, "", 12s).bytes().utf8_lossy()
+fn await_time_out(connection: Str, limit: Duration = 12s) -> Text {
+  heard = write_bytes(connection, "", limit).bytes().utf8_lossy()
   expect heard.starts_with("Time is up.\n")
   heard
 }
@@ -1619,12 +1604,15 @@ test "a line may have 256 bytes, and no more" with scenarios {
 
 test "a client may be silent for almost 5 minutes, or 30 with a seat" with scenarios {
   with_server(() => {
-    (line, limit) = each(("help", 5m), ("join ann gully", 30m))
-    _ = send("ann", line)
-    wait(limit - 5s)
-    expect receive("ann") == ""
-    wait(5s)
-    expect receive("ann") == plain_quiet_goodbye
+    _ = join("ann")
+    _ = send("bo", each("help", "leave"))
+    since = Clock.monotonic()
+    for (name, limit) in [("bo", 5m), ("ann", 30m)] {
+      wait(limit - 5s - (Clock.monotonic() - since))
+      expect receive(name) == ""
+      wait(5s)
+      expect receive(name) == plain_quiet_goodbye
+    }
   })
 }
 
@@ -1672,18 +1660,6 @@ test "a keeper who stops reading holds nobody up, and is cut off" with scenarios
     wait(90s)
     heard = receive("bo")
     expect heard.starts_with("ann was cut off") and heard.contains("=== Day 2")
-  })
-}
-
-test "a silent client is dropped, but later if it has a seat" with scenarios {
-  with_server(() => {
-    _ = join("ann")
-    _ = send("bo", "leave")
-    wait(6m)
-    expect receive("bo") == plain_quiet_goodbye
-    expect receive("ann") == ""
-    wait(25m)
-    expect receive("ann") == plain_quiet_goodbye
   })
 }
 
