@@ -6,12 +6,16 @@ import ./chart
 import ./heat { Heat }
 import ./screen
 
+type PatienceInMinutes = Int where 1 <= it <= 180
+
 // Without a patience, the server has its own.
 fn with_server(patience: Duration? = none, scenario: fn()) {
   var settings: List<Text> = ["--listen", "127.0.0.1:8090"]
   if patience is some(given) { settings += ["--patience", "{given}"] }
   scenarios.run(main, settings: settings.map(setting => setting[..]), scenario)
 }
+
+// ## Talking to the server
 
 // Sends a line on the named connection, which stays open, and returns what has arrived.
 fn send(connection: Str, line: Str) -> Text {
@@ -20,8 +24,94 @@ fn send(connection: Str, line: Str) -> Text {
 
 fn receive(connection: Str) -> Text { write_bytes(connection, "", 1s).bytes().utf8_lossy() }
 
+// Waits for the next news on a connection, which has to be a time-out.
+fn await_time_out(connection: Str, limit: Duration = 12s) -> Text {
+  heard = write_bytes(connection, "", limit).bytes().utf8_lossy()
+  expect heard.starts_with("Time is up.\n")
+  heard
+}
+
+// ## Playing
+
 // Joins the mound called gully, on a connection that's named after its keeper.
 fn join(name: Str) -> Text { send(name, "join {name} gully") }
+
+// Seats the keepers in this order and then any birds, starts a season, and returns each keeper's
+// first morning.
+fn start_with(names: [Str], birds: Size = 0) -> List<Text> {
+  for name in names { _ = join(name) }
+  first = send(names[0], "bird\n".repeat(birds) + "start")
+  [first] + names[1..].map(name => receive(name))
+}
+
+// The keepers, who are the only people there, all signal, and the one on duty passes. Returns what
+// the first of them was sent.
+fn pass_days(names: [Str], days: Int, birds: Size = 0) -> Text {
+  var heard = ""
+  for day in 0..days {
+    on_duty = names.get(day % (names.size + birds))
+    for name in names {
+      reply = send(name, "fine")
+      if name == names[0] { heard.add(reply) }
+    }
+
+    if on_duty is some(name) {
+      reply = send(name, "pass")
+      if name == names[0] { heard.add(reply) }
+    }
+  }
+
+  for name in names[1..] { _ = receive(name) }
+  heard + receive(names[0])
+}
+
+// ## Reading what was sent
+
+// The rest of the first line that has `start` in it.
+fn after(text: Str, start: Str) -> Text {
+  (text.cut_text(start).1 else panic("nothing says {start}")).cut('\n').0
+}
+
+// The command that a keeper was given at the start.
+fn return_line(first_morning: Str) -> Text {
+  first_morning.lines().first_where(line => line.starts_with("  return ")) else panic("no key")
+}
+
+fn hand_in(morning: Str) -> List<Text> {
+  after(morning, "Your hand: ").trim_suffix(".").split_text(", ").map(card => "{card}")
+}
+
+// The forecast, in the marks that the ending uses.
+fn forecast_in(morning: Str) -> List<Text> {
+  days = "Today: {after(morning, "Today: ")}".split_text("  ").map(day => after(day, ": "))
+  days.map(day => if day.starts_with("scorcher") { "SC" } else { "{day[..2]}" })
+}
+
+// ## What the server says
+// These are spelled out again on purpose, so that a change of wording is noticed.
+
+const start_prompt = "> Type start once everyone is here.\n"
+const signal_prompt = "> Signal one word: cold, cool, fine, warm, hot, rising, falling\n"
+const plain_quiet_goodbye = "You've been quiet for too long. Goodbye.\n"
+
+const not_a_command = "! That isn't a command. Type help for the list.\n"
+const not_seated = "! Join a mound first, as in: join ann gully\n"
+const already_seated = "! You're already at a mound. Type leave first.\n"
+const name_taken = "! Someone at that mound has that name.\n"
+const mound_full = "! That mound already has four keepers.\n"
+const no_season = "! No season is under way. Type start to begin one.\n"
+const under_way = "! A season is under way at that mound.\n"
+const leave_refused = "! To play the card, type leaves. To give up your seat, type leave now.\n"
+const no_seat_kept = "! No seat is being kept for that key. Goodbye.\n"
+
+fn cut_off(name: Str) -> Text {
+  "{name} was cut off, and may come back. The season goes on.\nType bird {name} for a stand-in.\n"
+}
+
+// What a quiet keeper is told during a season, given the line that they were shown at its start.
+fn quiet_goodbye(way_back: Str) -> Text {
+  "You've been quiet for too long. To come back, connect again and type:\n{way_back}\nGoodbye.\n"
+}
 
 // ## Gathering
 
@@ -72,14 +162,6 @@ test "of six who join at once, four get a seat" with scenarios {
 }
 
 // ## Playing
-
-// Seats the keepers in this order and then any birds, starts a season, and returns each keeper's
-// first morning.
-fn start_with(names: [Str], birds: Size = 0) -> List<Text> {
-  for name in names { _ = join(name) }
-  first = send(names[0], "bird\n".repeat(birds) + "start")
-  [first] + names[1..].map(name => receive(name))
-}
 
 test "a day is two signals, a move and a night" with scenarios {
   with_server(() => {
@@ -158,23 +240,8 @@ test "a mound's name is free once its last keeper leaves" with scenarios {
 // ## A whole season
 // These know only what the players are sent.
 
-// The rest of the first line that has `start` in it.
-fn after(text: Str, start: Str) -> Text {
-  (text.cut_text(start).1 else panic("nothing says {start}")).cut('\n').0
-}
-
-fn hand_in(morning: Str) -> List<Text> {
-  after(morning, "Your hand: ").trim_suffix(".").split_text(", ").map(card => "{card}")
-}
-
 fn reading_in(morning: Str) -> Heat {
   after(morning, "Your egg: ").cut(' ').0.replace(".", "").to_int() else panic("no reading")
-}
-
-// The forecast, in the marks that the ending uses.
-fn forecast_in(morning: Str) -> List<Text> {
-  days = "Today: {after(morning, "Today: ")}".split_text("  ").map(day => after(day, ": "))
-  days.map(day => if day.starts_with("scorcher") { "SC" } else { "{day[..2]}" })
 }
 
 fn mark_for(typed: Str) -> Text {
@@ -268,15 +335,6 @@ test "a refused move changes nothing, and nobody else hears of it" with scenario
 
 // ## Coming back
 
-fn cut_off(name: Str) -> Text {
-  "{name} was cut off, and may come back. The season goes on.\nType bird {name} for a stand-in.\n"
-}
-
-// The command that a keeper was given at the start.
-fn return_line(first_morning: Str) -> Text {
-  first_morning.lines().first_where(line => line.starts_with("  return ")) else panic("no key")
-}
-
 test "a keeper who's cut off comes back to the same egg and hand" with scenarios {
   with_server(() => {
     mornings = start_with(["ann", "bo"])
@@ -366,14 +424,6 @@ test "a deserted season is kept for ten minutes" with scenarios {
 
 // ## Leaving
 
-const name_taken = "! Someone at that mound has that name.\n"
-const already_seated = "! You're already at a mound. Type leave first.\n"
-const mound_full = "! That mound already has four keepers.\n"
-const no_season = "! No season is under way. Type start to begin one.\n"
-const not_a_command = "! That isn't a command. Type help for the list.\n"
-const not_seated = "! Join a mound first, as in: join ann gully\n"
-const leave_refused = "! To play the card, type leaves. To give up your seat, type leave now.\n"
-
 // Starts a season for ann and bo, who both signal, so that it's ann's move. Returns her way back.
 fn reach_anns_move() -> Text {
   line = return_line(start_with(["ann", "bo"])[0])
@@ -452,9 +502,6 @@ test "near misses of leave now aren't commands, and leave is enough after a seas
 
 // ## Birds
 
-const start_prompt = "> Type start once everyone is here.\n"
-const under_way = "! A season is under way at that mound.\n"
-
 test "birds fill a mound, and make way for a person" with scenarios {
   with_server(() => {
     _ = join("ann")
@@ -513,8 +560,6 @@ test "birds don't keep a mound open once its last person has left" with scenario
     expect join("cy").contains("cy joins. At gully: cy.\n")
   })
 }
-
-const signal_prompt = "> Signal one word: cold, cool, fine, warm, hot, rising, falling\n"
 
 // Whether a line announces a move by this keeper.
 fn is_deed_of(name: Str, line: Str) -> Bool {
@@ -723,27 +768,6 @@ test "a lone keeper's chart has the days that have ended, and no prompt" with sc
   })
 }
 
-// The keepers, who are the only people there, all signal, and the one on duty passes. Returns what
-// the first of them was sent.
-fn pass_days(names: [Str], days: Int, birds: Size = 0) -> Text {
-  var heard = ""
-  for day in 0..days {
-    on_duty = names.get(day % (names.size + birds))
-    for name in names {
-      reply = send(name, "fine")
-      if name == names[0] { heard.add(reply) }
-    }
-
-    if on_duty is some(name) {
-      reply = send(name, "pass")
-      if name == names[0] { heard.add(reply) }
-    }
-  }
-
-  for name in names[1..] { _ = receive(name) }
-  heard + receive(names[0])
-}
-
 test "a chart goes to the asker alone, costs no word, and outlasts a connection" with scenarios {
   with_server(() => {
     line = return_line(start_with(["ann", "bo"])[1])
@@ -928,8 +952,6 @@ test "a keeper isn't cut off for waiting out a long patience" with scenarios {
   })
 }
 
-type PatienceInMinutes = Int where 1 <= it <= 180
-
 // Whoever goes next takes all but the last seconds of their time, through a day and the next
 // signals. So bo is quiet for as long as the rules ever let a keeper be while a clock is running.
 test "whatever the patience, a keeper who's in time is never cut off or passed over" (
@@ -1021,15 +1043,6 @@ test "the clock doesn't run while nobody is kept waiting" with scenarios {
 }
 
 // ## Taking a break
-
-const no_seat_kept = "! No seat is being kept for that key. Goodbye.\n"
-
-const plain_quiet_goodbye = "You've been quiet for too long. Goodbye.\n"
-
-// What a quiet keeper is told during a season, given the line that they were shown at its start.
-fn quiet_goodbye(way_back: Str) -> Text {
-  "You've been quiet for too long. To come back, connect again and type:\n{way_back}\nGoodbye.\n"
-}
 
 // Ann plays alone until day 23. Returns her way back, and that morning.
 fn reach_day_23() -> (Text, Text) {
@@ -1125,13 +1138,6 @@ test "whoever is cut off for being quiet has their own seat back, for up to two 
 }
 
 // ## Walking away
-
-// Waits for the next news on a connection, which has to be a time-out.
-fn await_time_out(connection: Str, limit: Duration = 12s) -> Text {
-  heard = write_bytes(connection, "", limit).bytes().utf8_lossy()
-  expect heard.starts_with("Time is up.\n")
-  heard
-}
 
 // Zed types something that isn't accepted as a signal or a move, and is still connected.
 fn fidget() {
