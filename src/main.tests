@@ -3,13 +3,12 @@ import tasks
 import server/scenarios { checkpoint, close, send_sigterm, wait, write_bytes }
 import ./cards { Move }
 import ./chart
-import ./heat { Heat }
 import ./screen
 
-type PatienceInMinutes = Int where 1 <= it <= 180
+pub type PatienceInMinutes = Int where 1 <= it <= 180
 
 // Without a patience, the server has its own.
-fn with_server(patience: Duration? = none, scenario: fn()) {
+pub fn with_server(patience: Duration? = none, scenario: fn()) {
   var settings: List<Text> = ["--listen", "127.0.0.1:8090"]
   if patience is some(given) { settings += ["--patience", "{given}"] }
   scenarios.run(main, settings: settings.map(setting => setting[..]), scenario)
@@ -18,14 +17,14 @@ fn with_server(patience: Duration? = none, scenario: fn()) {
 // ## Talking to the server
 
 // Sends a line on the named connection, which stays open, and returns what has arrived.
-fn send(connection: Str, line: Str) -> Text {
+pub fn send(connection: Str, line: Str) -> Text {
   write_bytes(connection, "{line}\n", 1s).bytes().utf8_lossy()
 }
 
-fn receive(connection: Str) -> Text { write_bytes(connection, "", 1s).bytes().utf8_lossy() }
+pub fn receive(connection: Str) -> Text { write_bytes(connection, "", 1s).bytes().utf8_lossy() }
 
 // Waits for the next news on a connection, which has to be a time-out.
-fn await_time_out(connection: Str, limit: Duration = 12s) -> Text {
+pub fn await_time_out(connection: Str, limit: Duration = 12s) -> Text {
   heard = write_bytes(connection, "", limit).bytes().utf8_lossy()
   expect heard.starts_with("Time is up.\n")
   heard
@@ -34,11 +33,11 @@ fn await_time_out(connection: Str, limit: Duration = 12s) -> Text {
 // ## Playing
 
 // Joins the mound called gully, on a connection that's named after its keeper.
-fn join(name: Str) -> Text { send(name, "join {name} gully") }
+pub fn join(name: Str) -> Text { send(name, "join {name} gully") }
 
 // Seats the keepers in this order and then any birds, starts a season, and returns each keeper's
 // first morning.
-fn start_with(names: [Str], birds: Size = 0) -> List<Text> {
+pub fn start_with(names: [Str], birds: Size = 0) -> List<Text> {
   for name in names { _ = join(name) }
   first = send(names[0], "bird\n".repeat(birds) + "start")
   [first] + names[1..].map(name => receive(name))
@@ -46,7 +45,7 @@ fn start_with(names: [Str], birds: Size = 0) -> List<Text> {
 
 // The keepers, who are the only people there, all signal, and the one on duty passes. Returns what
 // the first of them was sent.
-fn pass_days(names: [Str], days: Int, birds: Size = 0) -> Text {
+pub fn pass_days(names: [Str], days: Int, birds: Size = 0) -> Text {
   var heard = ""
   for day in 0..days {
     on_duty = names.get(day % (names.size + birds))
@@ -68,21 +67,21 @@ fn pass_days(names: [Str], days: Int, birds: Size = 0) -> Text {
 // ## Reading what was sent
 
 // The rest of the first line that has `start` in it.
-fn after(text: Str, start: Str) -> Text {
+pub fn after(text: Str, start: Str) -> Text {
   (text.cut_text(start).1 else panic("nothing says {start}")).cut('\n').0
 }
 
 // The command that a keeper was given at the start.
-fn return_line(first_morning: Str) -> Text {
+pub fn return_line(first_morning: Str) -> Text {
   first_morning.lines().first_where(line => line.starts_with("  return ")) else panic("no key")
 }
 
-fn hand_in(morning: Str) -> List<Text> {
+pub fn hand_in(morning: Str) -> List<Text> {
   after(morning, "Your hand: ").trim_suffix(".").split_text(", ").map(card => "{card}")
 }
 
 // The forecast, in the marks that the ending uses.
-fn forecast_in(morning: Str) -> List<Text> {
+pub fn forecast_in(morning: Str) -> List<Text> {
   days = "Today: {after(morning, "Today: ")}".split_text("  ").map(day => after(day, ": "))
   days.map(day => if day.starts_with("scorcher") { "SC" } else { "{day[..2]}" })
 }
@@ -90,247 +89,27 @@ fn forecast_in(morning: Str) -> List<Text> {
 // ## What the server says
 // These are spelled out again on purpose, so that a change of wording is noticed.
 
-const start_prompt = "> Type start once everyone is here.\n"
-const signal_prompt = "> Signal one word: cold, cool, fine, warm, hot, rising, falling\n"
-const plain_quiet_goodbye = "You've been quiet for too long. Goodbye.\n"
+pub const start_prompt = "> Type start once everyone is here.\n"
+pub const signal_prompt = "> Signal one word: cold, cool, fine, warm, hot, rising, falling\n"
+pub const plain_quiet_goodbye = "You've been quiet for too long. Goodbye.\n"
 
-const not_a_command = "! That isn't a command. Type help for the list.\n"
-const not_seated = "! Join a mound first, as in: join ann gully\n"
-const already_seated = "! You're already at a mound. Type leave first.\n"
-const name_taken = "! Someone at that mound has that name.\n"
-const mound_full = "! That mound already has four keepers.\n"
-const no_season = "! No season is under way. Type start to begin one.\n"
-const under_way = "! A season is under way at that mound.\n"
-const leave_refused = "! To play the card, type leaves. To give up your seat, type leave now.\n"
-const no_seat_kept = "! No seat is being kept for that key. Goodbye.\n"
+pub const not_a_command = "! That isn't a command. Type help for the list.\n"
+pub const not_seated = "! Join a mound first, as in: join ann gully\n"
+pub const already_seated = "! You're already at a mound. Type leave first.\n"
+pub const name_taken = "! Someone at that mound has that name.\n"
+pub const mound_full = "! That mound already has four keepers.\n"
+pub const no_season = "! No season is under way. Type start to begin one.\n"
+pub const under_way = "! A season is under way at that mound.\n"
+pub const leave_refused = "! To play the card, type leaves. To give up your seat, type leave now.\n"
+pub const no_seat_kept = "! No seat is being kept for that key. Goodbye.\n"
 
-fn cut_off(name: Str) -> Text {
+pub fn cut_off(name: Str) -> Text {
   "{name} was cut off, and may come back. The season goes on.\nType bird {name} for a stand-in.\n"
 }
 
 // What a quiet keeper is told during a season, given the line that they were shown at its start.
-fn quiet_goodbye(way_back: Str) -> Text {
+pub fn quiet_goodbye(way_back: Str) -> Text {
   "You've been quiet for too long. To come back, connect again and type:\n{way_back}\nGoodbye.\n"
-}
-
-// ## Gathering
-
-test "keepers at one mound hear of each other, and not of other mounds" with scenarios {
-  with_server(() => {
-    expect receive("ann").starts_with("KEEPER OF THE MOUND\n")
-    expect join("ann").starts_with("ann joins. At gully: ann.")
-    expect send("cy", "join ann ridge").contains("ann joins. At ridge: ann.")
-    expect join("bo").contains("bo joins. At gully: ann, bo.")
-    expect receive("ann").starts_with("bo joins. At gully: ann, bo.")
-
-    close("bo")
-    expect receive("ann") == "bo leaves. At gully: ann.\n"
-    expect receive("cy") == ""
-  })
-}
-
-test "a newcomer can read the rules and the commands" with scenarios {
-  with_server(() => {
-    rules = send("ann", "rules")
-    expect rules.contains("at 32 to 36 C, and hatches if it grew on 16 of the 24 days.")
-    expect rules.contains("cold under 32.0 C, cool from 32.0\nto 32.9, warm from 35.1 to 36.0")
-    commands = send("ann", "help")
-    expect commands.starts_with("join NAME MOUND") and commands.contains("\nleave now")
-    expect commands.contains("\nbird, shoo ") and commands.contains("\nbird NAME ")
-    expect commands.contains("\nchart, chart NAME ")
-  })
-}
-
-test "a client has one seat, and a name has one owner" with scenarios {
-  with_server(() => {
-    _ = join("ann")
-    expect send("ann", "join ann ridge") == already_seated
-    expect send("bo", "join ann gully").ends_with(name_taken)
-    expect send("bo", "leave") == not_seated
-    expect send("ann", "leave") == "You leave the mound.\n"
-    expect send("bo", "join ann gully").starts_with("ann joins. At gully: ann.")
-  })
-}
-
-test "of six who join at once, four get a seat" with scenarios {
-  with_server(() => {
-    for i in 0..6 { _ = receive("k{i}") }
-    replies = simulate(only: [], () => tasks.map_index(6, i => join("k{i}")))
-    expect replies.count(reply => reply == mound_full) == 2
-    expect replies.count(reply => reply.contains(" joins.")) == 4
-  })
-}
-
-// ## Playing
-
-test "a day is two signals, a move and a night" with scenarios {
-  with_server(() => {
-    _ = join("ann")
-    expect send("ann", each("fine", "pass")).starts_with("! No season is under way.")
-    _ = send("ann", "leave")
-    expect start_with(["ann", "bo"]).all(text => text.contains("=== Day 1 of 24, spring ==="))
-    expect send("bo", "start") == under_way
-    expect join("cy").ends_with(under_way)
-    expect send("cy", "look").starts_with("! Join a mound first")
-
-    expect send("ann", "cool") == "ann signals cool.\n"
-    expect send("ann", "pass") == "! Everyone has to signal before a card is played.\n"
-    expect send("bo", "fine")
-      == "ann signals cool.\nSignals: ann cool, bo fine.\nWaiting for ann to tend the mound.\n"
-    expect send("bo", "pass") == "! It isn't your turn to tend the mound.\n"
-    expect receive("ann").starts_with("Signals: ann cool, bo fine.\n> Your move: ")
-    expect send("ann", "pass").contains("bo tends the mound today.")
-    expect receive("bo")
-      .starts_with("ann leaves the mound alone, and draws a new hand.\n\n=== Day 2")
-  })
-}
-
-test "a lone keeper plays a season without signals, and can start another" with scenarios {
-  with_server(() => {
-    morning = start_with(["ann"])[0]
-    expect morning.contains("\n> Your move: ") and not morning.contains("Signals")
-    expect send("ann", "fine") == "! There's nobody to signal to. Just make your move.\n"
-    expect not send("ann", "pass\n".repeat(23)).contains("Hatched")
-    ending = send("ann", "pass")
-    expect ending.contains("ann's egg, in layer 4") and ending.contains("\nHatched: ")
-    expect send("ann", "start").contains("=== Day 1 of 24")
-  })
-}
-
-test "keepers who all signal and move at once end exactly one day" with scenarios {
-  with_server(() => {
-    names: List<Str> = ["ann", "bo", "cy", "di"]
-    _ = start_with(names)
-    heard = simulate(only: [], () => {
-      signaled = tasks.map(names, name => send(name, "warm\ncold"))
-      moved = tasks.map(names, name => send(name, "pass"))
-      List.filled_by(4, i => signaled[i] + moved[i] + receive(names[i]))
-    })
-
-    for text in heard {
-      expect text.count("Signals: ann warm, bo warm, cy warm, di warm.") == 1
-      expect text.count("=== Day") == 1 and text.count("leaves the mound alone") == 1
-    }
-  })
-}
-
-test "a keeper who leaves is silent and passes, and has no seat next season" with scenarios {
-  with_server(() => {
-    _ = start_with(["ann", "bo"])
-    _ = send("bo", "fine")
-    _ = send("ann", "quit")
-    heard = receive("bo")
-    expect heard.contains("Signals: ann silent, bo fine.") and heard.contains("=== Day 2")
-
-    // bo signals on days 2 to 24, and moves on the even ones.
-    rest = send("bo", "fine\npass\n" + "fine\nfine\npass\n".repeat(11))
-    expect not rest.contains("\n! ")
-    expect rest.ends_with(" of 2.\n\nAt gully: bo.\n> Type start for another season.\n")
-  })
-}
-
-test "a mound's name is free once its last keeper leaves" with scenarios {
-  with_server(() => {
-    _ = start_with(["ann"])
-    _ = send("ann", "leave now")
-    expect join("ann").starts_with("ann joins. At gully: ann.")
-  })
-}
-
-// ## A whole season
-// These know only what the players are sent.
-
-fn reading_in(morning: Str) -> Heat {
-  after(morning, "Your egg: ").cut(' ').0.replace(".", "").to_int() else panic("no reading")
-}
-
-fn mark_for(typed: Str) -> Text {
-  match typed {
-    "sand" => "+s"
-    "leaves" => "+l"
-    "dig" => "-"
-    "pass" => ""
-    else => typed.replace("water ", "w")
-  }
-}
-
-test "the ending agrees with what each keeper saw and did, day by day" with scenarios {
-  with_server(() => {
-    (names, layers): (List<Str>, List<Int>) = (["ann", "bo", "cy"], [5, 4, 2])
-    var mornings = start_with(names), felt = List.filled(3, List<Heat>())
-    var forecasts = List<List<Text>>(), marks = List<Text>()
-    for day in 0..24 {
-      forecasts.push(forecast_in(mornings[0]))
-      expect mornings.all(morning => forecast_in(morning) == forecasts[day])
-      for seat in 0..3 { felt[seat].push(reading_in(mornings[seat])) }
-
-      on_duty = day % 3
-      for seat in 1..3 { _ = send(names[(on_duty + seat) % 3], "fine") }
-      offered = after(send(names[on_duty], "fine"), "> Your move: ").split_text(", ").list()
-      typed = offered[day % offered.size]
-      marks.push(mark_for(typed))
-      reply = send(names[on_duty], typed)
-      next = List.filled_by(3, seat => if seat == on_duty { reply } else { receive(names[seat]) })
-      if day < 23 {
-        for seat in 0..3 {
-          (before, now) = (hand_in(mornings[seat]), hand_in(next[seat]))
-          if seat != on_duty {
-            expect now == before
-          } else if before.find(typed.cut(' ').0) is some(slot) {
-            expect now[..slot] == before[..slot] and now[slot + 1..] == before[slot + 1..]
-          }
-        }
-      }
-
-      mornings = next
-    }
-
-    ending = mornings[0].cut_text("=== The season is over ===").1 else panic("it hasn't ended")
-    expect mornings.all(text => text.ends_with(ending))
-    expect chart.cells_of("move |{after(ending, "move |")}") == marks
-    sky = chart.cells_of(" sky |{after(ending, " sky |")}")
-    for day, forecast in forecasts { expect forecast == sky[day..min(day + 3, 24)] }
-
-    // A morning shows how the day before ended.
-    for seat in 0..3 {
-      chart.expect_egg_shown(ending, names[seat], layers[seat], felt[seat][1..])
-    }
-  })
-}
-
-test "seasons differ, whether at one mound or another" with scenarios {
-  with_server(() => {
-    var skies = Set<Text>(), hands = Set<List<Text>>()
-    for mound in ["gully", "ridge", "gully"] {
-      _ = send("ann", "join ann {mound}")
-      for _ in 0..2 {
-        _ = send("ann", "start")
-        played = send("ann", "pass\n".repeat(24))
-        skies.add(after(played, " sky |"))
-        hands.add(
-          played.lines().filter(line => line.starts_with("Your hand")).map(line => "{line}")
-        )
-      }
-
-      _ = send("ann", "leave")
-    }
-
-    expect skies.size == 6 and hands.size == 6
-  })
-}
-
-test "a refused move changes nothing, and nobody else hears of it" with scenarios {
-  with_server(() => {
-    _ = start_with(["ann", "bo"])
-    for name in ["bo", "ann"] { _ = send(name, "fine") }
-    _ = receive("bo")
-    before = [send("ann", "look"), send("bo", "look")]
-
-    for (name, line) in [("ann", "water 2"), ("ann", "water 9"), ("ann", "hot"), ("bo", "pass")] {
-      expect send(name, line).starts_with("! ")
-      expect [send("ann", "look"), send("bo", "look")] == before
-    }
-  })
 }
 
 // ## Coming back
@@ -419,84 +198,6 @@ test "a deserted season is kept for ten minutes" with scenarios {
     _ = send("bo", "quit")
     wait(2m)
     expect join("cy").contains("At gully: cy.")
-  })
-}
-
-// ## Leaving
-
-// Starts a season for ann and bo, who both signal, so that it's ann's move. Returns her way back.
-fn reach_anns_move() -> Text {
-  line = return_line(start_with(["ann", "bo"])[0])
-  for name in ["bo", "ann"] { _ = send(name, "fine") }
-  _ = receive("bo")
-  line
-}
-
-test "a keeper who types leave for leaves is refused, and plays on" with scenarios {
-  with_server(() => {
-    _ = reach_anns_move()
-    before = send("ann", "look")
-    expect send("ann", "leave") == leave_refused
-    expect receive("bo") == ""
-    expect send("ann", "look") == before
-    expect send("ann", "pass").contains("=== Day 2") and receive("bo").contains("=== Day 2")
-  })
-}
-
-test "leave is refused off duty too, and before the signals" with scenarios {
-  with_server(() => {
-    _ = start_with(["ann", "bo"])
-    for name in ["bo", "ann"] {
-      expect send(name, "leave") == leave_refused
-      expect receive("ann") == "" and receive("bo") == ""
-    }
-  })
-}
-
-test "a refused leave isn't a mistake, however often it's typed" with scenarios {
-  with_server(() => {
-    morning = start_with(["ann"])[0]
-    for _ in 0..12 { expect send("ann", "leave") == leave_refused }
-    expect not write_bytes("ann", "", 1s).is_closed()
-
-    close("ann")
-    back = send("ann", return_line(morning))
-    expect back.contains("=== Day 1 of 24") and hand_in(back) == hand_in(morning)
-  })
-}
-
-test "leave now gives up a seat for good" with scenarios {
-  with_server(() => {
-    line = reach_anns_move()
-    expect send("ann", "  LEAVE   Now ") == "You leave the mound.\n"
-    expect receive("bo").starts_with(
-      "ann leaves, and the season goes on.\nType bird ann for a stand-in.\n"
-        + "ann leaves the mound alone, and draws a new hand.\n\n=== Day 2"
-    )
-    expect send("ann", line) == no_seat_kept
-  })
-}
-
-test "before a season, leave and leave now are alike" with scenarios {
-  with_server(() => {
-    for name in ["ann", "bo", "cy"] { _ = join(name) }
-    for name in ["ann", "bo"] { _ = receive(name) }
-    expect send("ann", "leave") == "You leave the mound.\n"
-    expect send("bo", "leave now") == "ann leaves. At gully: bo, cy.\nYou leave the mound.\n"
-    expect receive("cy") == "ann leaves. At gully: bo, cy.\nbo leaves. At gully: cy.\n"
-    for line in ["leave", "leave now"] { expect send("ann", line) == not_seated }
-  })
-}
-
-test "near misses of leave now aren't commands, and leave is enough after a season" with scenarios {
-  with_server(() => {
-    _ = start_with(["ann"])
-    for line in ["leaves now", "leave no", "leave now please"] {
-      expect send("ann", line) == not_a_command
-    }
-
-    expect send("ann", "pass\n".repeat(24)).ends_with("> Type start for another season.\n")
-    expect send("ann", "leave") == "You leave the mound.\n"
   })
 }
 
