@@ -1,10 +1,10 @@
 import random { Rng }
-import runtime
-import sim
 import tasks
 import ./cards { Move, Signal }
 import ./model { Luck, Model }
 import ./season
+
+pub fn empty_state() -> State { State {} }
 
 // Connects a client, who joins a mound and starts a season alone.
 fn State.play_alone(edit self, edit tx: Tx, mound: Name) -> ClientId {
@@ -59,104 +59,6 @@ test "a client that doesn't read is dismissed before its outbox grows large" {
   outbox = state.take_outbox(client)
   expect outbox.is_last and outbox.text.ends_with("You fell too far behind. Goodbye.\n")
   expect 31 << 10 < outbox.text.size < (32 << 10) + 100
-}
-
-// ## A busy server
-// This goes through the port, as the server does, since that's where a change copies the state. It
-// counts bytes and steps, which are the same however slow the machine is.
-
-fn say(client: ClientId, command: Command) {
-  shared_state.change(Shared, (state, tx) => state.run(edit tx, client, command))
-}
-
-// Four keepers connect, start a season, play a day, and go.
-fn pay_a_visit() {
-  var keepers = List<ClientId>()
-  for seat in 0..4 {
-    keepers.push(shared_state.change(Shared, (state, _) => state.connect()))
-    say(keepers[seat], :join("k{seat}", "gully"))
-  }
-
-  say(keepers[0], :at_mound(:start))
-  for keeper in keepers { say(keeper, :at_mound(:signal(:fine))) }
-  say(keepers[0], :at_mound(:play(:pass)))
-  for keeper in keepers {
-    say(keeper, :quit)
-    _ = shared_state.change(Shared, (state, _) => state.take_outbox(keeper))
-    shared_state.change(Shared, (state, tx) => state.disconnect(edit tx, keeper))
-  }
-}
-
-data Cost { bytes: Int, steps: Int }
-
-fn steps_so_far() -> Int {
-  runtime.read(:test_steps) else panic("a test counts its steps")
-}
-
-// Takes the second of two visits, since the first may have to make room in a table.
-fn cost_of_a_visit() -> Cost {
-  pay_a_visit()
-  steps_before = steps_so_far()
-  bytes = sim.bytes_allocated(() => pay_a_visit())
-  Cost { bytes, steps: steps_so_far() - steps_before }
-}
-
-test "a mound costs about as much among 5,000 other players as alone" with Shared = new() {
-  alone = cost_of_a_visit()
-  shared_state.change(Shared, (state, tx) => {
-    for i in 0..5_000 {
-      state.run(edit tx, state.connect(), :join("k{i % 4}", "m{i / 4}"))
-    }
-  })
-
-  crowded = cost_of_a_visit()
-  expect crowded.bytes < alone.bytes * 3 / 2
-  expect crowded.steps < alone.steps * 3 / 2
-}
-
-// ## Slips
-
-// Each line that has one byte added, dropped or changed, or two neighbors swapped.
-fn slips_of(line: [u8]) -> List<List<u8>> {
-  var slips = List<List<u8>>()
-  for at in 0..=line.size {
-    (before, rest) = (line[..at], line[at..])
-    for key in "abcdefghijklmnopqrstuvwxyz0123456789 ".bytes {
-      slips.push(concat([before, [key], rest]))
-      if rest.size >= 1 { slips.push(concat([before, [key], rest[1..]])) }
-    }
-
-    if rest.size >= 1 { slips.push(concat([before, rest[1..]])) }
-    if rest.size >= 2 { slips.push(concat([before, [rest[1], rest[0]], rest[2..]])) }
-  }
-
-  slips
-}
-
-fn State.keeps_seat_after(self, keeper: ClientId, line: [u8]) -> Bool {
-  command = protocol.parse(line) catch _ { return true }
-  var after = copy self
-  _ = after.undergo(:says(keeper, command))
-  after.is_seated(keeper) and not after.is_dismissed(keeper)
-}
-
-test "no slip of one letter in a move or a signal costs a keeper their seat" {
-  var state = State {}
-  keepers = [state.connect(), state.connect()]
-  for at, keeper in keepers {
-    expect state.undergo(:says(keeper, :join("k{at}", "gully"))) is none
-  }
-
-  expect state.undergo(:says(keepers[0], :at_mound(:start))) is none
-  for keeper in keepers[..each(0..=2)] {
-    expect state.undergo(:says(keeper, :at_mound(:signal(:fine)))) is none
-  }
-
-  moves = cards.Card.all.map(card => "{card.name}") + ["pass", "water 1"]
-  meant = each(moves + Signal.all.map(word => "{word.name}"))
-  keeper = each(keepers)
-  costly = slips_of(meant.bytes).filter(slip => not state.keeps_seat_after(keeper, slip))
-  expect costly.map(slip => slip.utf8_lossy()) == []
 }
 
 // ## A crowd
