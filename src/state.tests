@@ -67,6 +67,22 @@ test "a client that doesn't read is dismissed before its outbox grows large" {
 const patience = 3m
 const silence_limit = 4m  // Shorter than the server's, so that the crowd often reaches it.
 
+// How long a deserted season is kept. These are the rules' times, and not taken from the code.
+const time_kept = 10m
+const time_kept_after_quiet = 2h
+
+// Most lulls are within the patience. The others just reach it, or the limit on silence, or they
+// end on either side of the moment when a deserted season is dropped.
+const lulls = [1m, 1m, 1m, 2m, 2m, patience, silence_limit, time_kept - 1m, time_kept]
+
+// These are for a season that's kept for a quiet keeper. The first two leave it ten minutes or one,
+// for a lull to use up or not, and the last just drops it.
+const long_breaks = [
+  time_kept_after_quiet - time_kept,
+  time_kept_after_quiet - 1m,
+  time_kept_after_quiet,
+]
+
 type Event = says(ClientId, Command) | drops(ClientId) | falls_quiet(ClientId) | passes(Duration)
 
 // Does what the server would. The caller moves the clock, and is told of a refusal.
@@ -93,7 +109,7 @@ type Crowd {
   clients: List<ClientId>,
   returns: List<Command> = [],   // Each way of coming back that anyone has been told.
   to_retry: List<Command> = [],  // The latest of those, to be tried once a season has ended.
-  minutes_idle: Size = 0,
+  lull_left: Duration = 0s,
   dawdlers: Size = 0,  // This many of the clients, from the first, mostly keep the rest waiting.
 }
 
@@ -111,57 +127,71 @@ fn let_pass(time: Duration) -> Event {
   :passes(time)
 }
 
+fn Crowd.one_in(edit self, odds: Int) -> Bool { @rng.below(odds) == 0 }
+
 fn Crowd.next_event(edit self, state: State) -> Event {
-  if @rng.below(100) == 0 {
-    @minutes_idle = pick(edit @rng, [1, 1, 1, 2, 2, 3, 4, 9, 10])
-  }
-
-  if @minutes_idle > 0 {
-    @minutes_idle -= 1
-    return let_pass(1m)
-  }
-
-  if @rng.below(10) == 0 { return let_pass(1s) }
-  if @rng.below(200) == 0 { return let_pass(pick(edit @rng, [110m, 119m, 120m])) }
+  if @next_pause() is some(time) { return let_pass(time) }
 
   client = pick(edit @rng, @clients)
-  if @clients[..@dawdlers].has(client) and state.is_seated(client) and @rng.below(20) > 0 {
-    return if @rng.below(2) == 0 { let_pass(patience) } else { :says(client, :at_mound(:look)) }
+  if @is_dawdling(client, state) {
+    return if @one_in(2) { let_pass(patience) } else { :says(client, :at_mound(:look)) }
   }
 
-  if @rng.below(1000) < @mishaps {
-    drop = Event.drops(client)
-    leaving = Event.says(client, pick(edit @rng, [Command.leave, :leave_now]))
-    return pick(edit @rng, [drop, drop, :falls_quiet(client), leaving, :says(client, :quit)])
+  if @rng.below(1000) < @mishaps { return @mishap(client) }
+  :says(client, @command(state.is_seated(client)))
+}
+
+// How long nobody does anything, if this is such a time.
+fn Crowd.next_pause(edit self) -> Duration? {
+  if @one_in(100) { @lull_left = pick(edit @rng, lulls) }
+
+  // A lull passes a minute at a time, so that each time-out in it comes when it's due.
+  if @lull_left > 0s {
+    @lull_left -= 1m
+    return 1m
   }
 
-  if @rng.below(20) == 0 {
-    return :says(client, :chart(if @rng.below(3) == 0 { none } else { @name() }))
+  // Single seconds put words on both sides of the three seconds in which one is late.
+  if @one_in(10) { return 1s }
+  if @one_in(200) { pick(edit @rng, long_breaks) } else { none }
+}
+
+// A dawdler acts seldom enough to be timed out three times in a row, but sometimes breaks the run.
+fn Crowd.is_dawdling(edit self, client: ClientId, state: State) -> Bool {
+  @clients[..@dawdlers].has(client) and state.is_seated(client) and not @one_in(20)
+}
+
+// Each way of going. Hanging up is the commonest, since it leaves a seat to come back to.
+fn Crowd.mishap(edit self, client: ClientId) -> Event {
+  drop = Event.drops(client)
+  leaving = Event.says(client, pick(edit @rng, [Command.leave, :leave_now]))
+  pick(edit @rng, [drop, drop, :falls_quiet(client), leaving, :says(client, :quit)])
+}
+
+fn Crowd.command(edit self, is_seated: Bool) -> Command {
+  if @one_in(20) {
+    return :chart(if @one_in(3) { none } else { @name() })
   }
 
   // Now and then, a client says what's only meant for one who has a seat, or who has none.
-  is_confused = @rng.below(50) == 0
-  :says(
-    client,
-    if state.is_seated(client) != is_confused { :at_mound(@action()) } else { @entry() },
-  )
+  is_confused = @one_in(50)
+  if is_seated != is_confused { :at_mound(@action()) } else { @entry() }
 }
 
+// Most go to gully, so that it fills up and is shared.
 fn Crowd.entry(edit self) -> Command {
   if @to_retry.pop() is some(command) { return command }
-  if not @returns.is_empty() and @rng.below(20) == 0 {
-    return pick(edit @rng, @returns.last_items(8))
-  }
+  if not @returns.is_empty() and @one_in(20) { return pick(edit @rng, @returns.last_items(8)) }
 
-  :join(@name(), if @rng.below(20) == 0 { "ridge" } else { "gully" })
+  :join(@name(), if @one_in(20) { "ridge" } else { "gully" })
 }
 
 fn Crowd.name(edit self) -> Name {
-  if @likes_birds and @rng.below(4) == 0 { "bird{1 + @rng.below(3)}" } else { "k{@rng.below(5)}" }
+  if @likes_birds and @one_in(4) { "bird{1 + @rng.below(3)}" } else { "k{@rng.below(5)}" }
 }
 
 fn Crowd.action(edit self) -> Action {
-  if @likes_birds and @rng.below(3) == 0 {
+  if @likes_birds and @one_in(3) {
     name = @name()
     return pick(edit @rng, [Action.add_bird, :add_bird, :add_bird, :shoo, :stand_in(name)])
   }
