@@ -1,6 +1,6 @@
-// A plain version of the server's seats, turns and clock, written from NOTES.md, for state.tests to
-// compare it with. It shares the season, the wording of its pages and a bird's choice of move,
-// which have their own checks, but nothing of game.stet or state.stet.
+// A plain version of the server's seats, turns and clock, written from NOTES.md and README.md, for
+// comparison.tests to compare it with. It shares the season, the wording of its pages and a bird's
+// choice of move, which have their own checks, but nothing of the game, its news or state.stet.
 import ./bird
 import ./cards { Move, Signal }
 import ./chart
